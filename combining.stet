@@ -1,0 +1,105 @@
+// Verdicts, and the four ways in which a group makes one verdict out of its members'.
+
+// What a rule says when it applies.
+pub type Effect = accept | reject
+
+// What an undetermined verdict might have been. It might also have been "not applicable".
+pub type Doubt = might_accept | might_reject | might_do_either
+
+pub type Verdict = accept | reject | not_applicable | undetermined(Doubt)
+
+pub type Method = rejection_first | acceptance_first | first_applicable | exactly_one
+
+pub fn Effect.verdict(self) -> Verdict {
+  match self {
+    :accept => :accept
+    :reject => :reject
+  }
+}
+
+// The doubt that's left by a rule with this effect that can't be evaluated.
+pub fn Effect.doubt(self) -> Doubt {
+  match self {
+    :accept => :might_accept
+    :reject => :might_reject
+  }
+}
+
+// Whether this is an accept or a reject.
+pub fn Verdict.is_decisive(self) -> Bool { self is :accept | :reject }
+
+// Whether this is an accept, or might have been one.
+pub fn Verdict.might_accept(self) -> Bool {
+  self is :accept | :undetermined(:might_accept | :might_do_either)
+}
+
+// Whether this is a reject, or might have been one.
+pub fn Verdict.might_reject(self) -> Bool {
+  self is :reject | :undetermined(:might_reject | :might_do_either)
+}
+
+// Returns the verdict of a group whose members gave these verdicts.
+pub fn combine(method: Method, members: [Verdict]) -> Verdict {
+  // A group stays silent only if all of its members do.
+  claim (result is :not_applicable) == members.all(member => member is :not_applicable)
+
+  // A group never accepts or rejects unless one of its members did.
+  claim if result is :accept | :reject { members.has(result) }
+
+  // A member that rejected, or might have, never lets a rejection-first group accept.
+  claim if method is :rejection_first and result is :accept {
+    every member in members {
+      member is :accept | :not_applicable | :undetermined(:might_accept)
+    }
+  }
+
+  match method {
+    :rejection_first => rejection_first(members)
+    :acceptance_first => acceptance_first(members)
+    :first_applicable => first_applicable(members)
+    :exactly_one => exactly_one(members)
+  }
+}
+
+fn rejection_first(members: [Verdict]) -> Verdict {
+  if members.has(:reject) { return :reject }
+  if members.has(:accept) and not members.any(member => member.might_reject()) { return :accept }
+  unsettled(members)
+}
+
+fn acceptance_first(members: [Verdict]) -> Verdict {
+  if members.has(:accept) { return :accept }
+  if members.has(:reject) and not members.any(member => member.might_accept()) { return :reject }
+  unsettled(members)
+}
+
+fn first_applicable(members: [Verdict]) -> Verdict {
+  at = members.find_where(member => member.is_decisive()) else return unsettled(members)
+  if members[..at].all(member => member is :not_applicable) { return members[at] }
+
+  // The undetermined members might not have applied, so the one that would then have won is part
+  // of the doubt. Leaving it out could hide a rejection from a rejection-first group further up.
+  unsettled(members[..=at])
+}
+
+fn exactly_one(members: [Verdict]) -> Verdict {
+  at = members.find_where(member => member is not :not_applicable) else return :not_applicable
+  if members[at + 1..].all(member => member is :not_applicable) { return members[at] }
+
+  // Members that overlap are a fault in the policy even if they agree, and a narrower doubt would
+  // let a group further up pass over it.
+  :undetermined(:might_do_either)
+}
+
+// The verdict of a group that none of these members could settle: it keeps all that they might
+// have said.
+fn unsettled(members: [Verdict]) -> Verdict {
+  might_accept = members.any(member => member.might_accept())
+  might_reject = members.any(member => member.might_reject())
+  match (might_accept, might_reject) {
+    (true, true) => :undetermined(:might_do_either)
+    (true, false) => :undetermined(:might_accept)
+    (false, true) => :undetermined(:might_reject)
+    (false, false) => :not_applicable
+  }
+}

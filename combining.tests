@@ -1,0 +1,48 @@
+const might_accept: Verdict = :undetermined(:might_accept)
+const might_reject: Verdict = :undetermined(:might_reject)
+const either: Verdict = :undetermined(:might_do_either)
+
+test "a group in which nothing applies is not applicable" {
+  method = each(Method.all)
+  expect combine(method, []) == :not_applicable
+  expect combine(method, [:not_applicable, :not_applicable]) == :not_applicable
+}
+
+test "a group passes on the verdict of the only member that has one" (verdict: Verdict) {
+  expect combine(each(Method.all), [:not_applicable, verdict, :not_applicable]) == verdict
+}
+
+test "rejection first" {
+  expect combine(:rejection_first, [:accept, either, :reject]) == :reject
+  expect combine(:rejection_first, [might_accept, :accept]) == :accept
+  expect combine(:rejection_first, [:accept, might_reject]) == either
+  expect combine(:rejection_first, [:accept, either]) == either
+  expect combine(:rejection_first, [might_accept, might_reject]) == either
+  expect combine(:rejection_first, [might_reject, might_reject]) == might_reject
+}
+
+test "acceptance first" {
+  expect combine(:acceptance_first, [:reject, either, :accept]) == :accept
+  expect combine(:acceptance_first, [might_reject, :reject]) == :reject
+  expect combine(:acceptance_first, [:reject, might_accept]) == either
+  expect combine(:acceptance_first, [:reject, either]) == either
+  expect combine(:acceptance_first, [might_accept, might_accept]) == might_accept
+}
+
+test "first applicable ignores what follows the first accept or reject" {
+  expect combine(:first_applicable, [:not_applicable, :accept, :reject]) == :accept
+  expect combine(:first_applicable, [:reject, either, :accept]) == :reject
+  expect combine(:first_applicable, [might_accept, :accept, :reject]) == might_accept
+}
+
+test "first applicable remembers what it might have fallen through to" {
+  expect combine(:first_applicable, [might_accept, :reject]) == either
+  expect combine(:first_applicable, [might_accept, :not_applicable, might_reject]) == either
+  expect combine(:first_applicable, [might_reject, :reject]) == might_reject
+}
+
+test "exactly one is undetermined if two members apply, or might" {
+  first = each(Verdict.accept, Verdict.reject, might_accept, might_reject, either)
+  second = each(Verdict.accept, Verdict.reject, might_accept, might_reject, either)
+  expect combine(:exactly_one, [first, :not_applicable, second]) == either
+}
