@@ -40,6 +40,8 @@ pub fn Verdict.might_reject(self) -> Bool {
 
 // Returns the verdict of a group whose members gave these verdicts.
 pub fn combine(method: Method, members: [Verdict]) -> Verdict {
+  claim result == combined(method, members)
+
   // A group stays silent only if all of its members do.
   claim (result is :not_applicable) == members.all(member => member is :not_applicable)
 
@@ -58,6 +60,25 @@ pub fn combine(method: Method, members: [Verdict]) -> Verdict {
     :acceptance_first => acceptance_first(members)
     :first_applicable => first_applicable(members)
     :exactly_one => exactly_one(members)
+  }
+}
+
+// Says of each member whether its accept or reject became the group's. Every member that agrees
+// with a rejection-first or acceptance-first group counts, so that their order can't affect the
+// duties.
+pub fn winners(method: Method, members: [Verdict]) -> List<Bool> {
+  claim result.size == members.size
+  claim every at in 0..members.size { result[at] == wins(method, members, at) }
+
+  verdict = combine(method, members)
+  if not verdict.is_decisive() { return List.filled(members.size, false) }
+
+  match method {
+    :rejection_first | :acceptance_first => members.map(member => member == verdict)
+    :first_applicable | :exactly_one => {
+      winner = members.find(verdict)
+      List.filled_by(members.size, at => winner == at)
+    }
   }
 }
 
@@ -102,4 +123,63 @@ fn unsettled(members: [Verdict]) -> Verdict {
     (false, true) => :undetermined(:might_reject)
     (false, false) => :not_applicable
   }
+}
+
+// The claims are written in terms of these definitions, which are never compiled.
+
+// A group's verdict.
+pub spec fn combined(method: Method, members: [Verdict]) -> Verdict {
+  if members.all(member => member is :not_applicable) { return :not_applicable }
+
+  match method {
+    :rejection_first => if members.has(:reject) {
+      :reject
+    } else if members.has(:accept) and members.all(member => cannot_reject(member)) {
+      :accept
+    } else {
+      doubt_of(members)
+    }
+    :acceptance_first => if members.has(:accept) {
+      :accept
+    } else if members.has(:reject) and members.all(member => cannot_accept(member)) {
+      :reject
+    } else {
+      doubt_of(members)
+    }
+    :first_applicable => match members.find_where(member => member is :accept | :reject) {
+      some(at) => if members[..at].all(member => member is :not_applicable) {
+        members[at]
+      } else {
+        doubt_of(members[..at + 1])
+      }
+      none => doubt_of(members)
+    }
+    :exactly_one => match members.find_where(member => member is not :not_applicable) {
+      some(at) if members[at + 1..].all(member => member is :not_applicable) => members[at]
+      else => :undetermined(:might_do_either)
+    }
+  }
+}
+
+pub spec fn doubt_of(members: [Verdict]) -> Verdict {
+  if members.all(member => cannot_reject(member)) { return :undetermined(:might_accept) }
+  if members.all(member => cannot_accept(member)) { return :undetermined(:might_reject) }
+  :undetermined(:might_do_either)
+}
+
+pub spec fn cannot_reject(verdict: Verdict) -> Bool {
+  verdict is :accept | :not_applicable | :undetermined(:might_accept)
+}
+
+pub spec fn cannot_accept(verdict: Verdict) -> Bool {
+  verdict is :reject | :not_applicable | :undetermined(:might_reject)
+}
+
+// Whether a member's verdict carries to its group.
+pub spec fn wins(method: Method, members: [Verdict], at: Int) -> Bool {
+  0 <= at < members.size
+    and members[at] is :accept | :reject
+    and members[at] == combined(method, members)
+    and (method is not :first_applicable
+      or every earlier in 0..at { members[earlier] is :not_applicable })
 }

@@ -1,10 +1,13 @@
 // Folds nested policies into one verdict: accept, reject, not applicable or undetermined.
 //
-// Fact is your own type for the yes-or-no questions that rules ask about a submission.
+// Fact is your own type for the yes-or-no questions that rules ask about a submission, and Duty
+// is your own type for what has to be done about a verdict.
 
 pub module
 
-import ./combining { combine }
+part meaning, proofs/outcomes
+
+import ./combining { combine, combined, winners, wins }
 import ./conditions
 
 pub type Effect = combining.Effect
@@ -13,70 +16,96 @@ pub type Verdict = combining.Verdict
 pub type Method = combining.Method
 pub type Condition<Fact: Key + Copy> = conditions.Condition<Fact>
 
-pub type Policy<Fact: Key + Copy + Owned> = rule(Rule<Fact>) | group(Group<Fact>)
+pub type Policy<Fact: Key + Copy + Owned, Duty: Copy + Owned> =
+  | rule(Rule<Fact, Duty>)
+  | group(Group<Fact, Duty>)
 
 // Gives its effect if `when` holds, and is not applicable if it doesn't. If that can't be told, the
 // rule is undetermined, and remembers its effect.
-pub data Rule<Fact: Key + Copy> { name: Text, effect: Effect, when: Condition<Fact> }
+pub data Rule<Fact: Key + Copy + Owned, Duty: Copy + Owned> {
+  name: Text,
+  effect: Effect,
+  when: Condition<Fact>,
+  duties: List<Duty> = [],
+}
 
-pub data Group<Fact: Key + Copy + Owned> { name: Text, method: Method, members: List<Policy<Fact>> }
+pub data Group<Fact: Key + Copy + Owned, Duty: Copy + Owned> {
+  name: Text,
+  method: Method,
+  members: List<Policy<Fact, Duty>>,
+}
 
-pub data Decision<Fact: Key + Copy> {
+pub data Decision<Fact: Key + Copy + Owned, Duty: Copy + Owned> {
   verdict: Verdict,
+  // The duties of the rules whose accept or reject carried to the top, in the policy's order.
+  duties: List<Duty> = [],
   // The facts that kept any rule from being evaluated, once each, in the policy's order.
-  missing: List<Fact>,
+  missing: List<Fact> = [],
 }
 
 // Decides on one submission. A fact that isn't in `facts` is unavailable, and not false.
-pub fn Policy.decide(self, facts: Map<Fact, Bool>) -> Decision<Fact> {
+pub fn Policy.decide(self, facts: Map<Fact, Bool>) -> Decision<Fact, Duty> {
   claim result.verdict == verdict_of(self, facts)
+  claim identical(result.duties, duties_of(self, facts))
 
   // A fact that was given is never called missing.
   claim every fact in result.missing { not facts.has(fact) }
 
   var missing = Set<Fact>()
-  verdict = judge(self, facts, edit missing)
-  Decision { verdict, missing: missing.keys() }
+  outcome = judge(self, facts, edit missing)
+  var duties = List<Duty>()
+  collect_duties(outcome, edit duties)
+  Decision { verdict: outcome.verdict, duties, missing: missing.keys() }
 }
 
-fn judge<Fact: Key + Copy + Owned>(
-  policy: Policy<Fact>,
+// Verdicts are worked out from the rules up, but which of them carried is only known from the top
+// down. This tree holds the first pass's answers for the second.
+type Outcome<Duty: Copy + Owned> { verdict: Verdict, source: Source<Duty> }
+
+type Source<Duty: Copy + Owned> = rule(List<Duty>) | group(Method, List<Outcome<Duty>>)
+
+fn judge<Fact: Key + Copy + Owned, Duty: Copy + Owned>(
+  policy: Policy<Fact, Duty>,
   facts: Map<Fact, Bool>,
   edit missing: Set<Fact>,
-) -> Verdict {
-  claim result == verdict_of(policy, facts)
+) -> Outcome<Duty> {
+  claim matches(result, policy, facts)
   claim every fact in missing { (old missing).has(fact) or not facts.has(fact) }
 
   match policy {
     :rule(rule) => match conditions.evaluate(rule.when, facts) {
-      :known(true) => rule.effect.verdict()
-      :known(false) => :not_applicable
+      :known(true) => Outcome { verdict: rule.effect.verdict(), source: :rule(rule.duties) }
+      :known(false) => Outcome { verdict: :not_applicable, source: :rule([]) }
       :unknown(lacking) => {
         missing.extend(lacking)
-        :undetermined(rule.effect.doubt())
+        Outcome { verdict: :undetermined(rule.effect.doubt()), source: :rule([]) }
       }
     }
     :group(group) => {
-      var verdicts = List<Verdict>()
-      for member in group.members { verdicts.push(judge(member, facts, edit missing)) }
-      combine(group.method, verdicts)
+      var members = List<Outcome<Duty>>()
+      for at, member in group.members {
+        invariant members.size == at
+          and every done in 0..at { matches(members[done], group.members[done], facts) }
+
+        members.push(judge(member, facts, edit missing))
+      }
+
+      proof same_duties(members.size, group.method, members, group.members, facts)
+      verdict = combine(group.method, members.map(member => member.verdict))
+      Outcome { verdict, source: :group(group.method, members) }
     }
   }
 }
 
-// What a policy's verdict is, for claims to use.
-pub spec fn verdict_of<Fact: Key + Copy + Owned>(
-  policy: Policy<Fact>,
-  facts: Map<Fact, Bool>,
-) -> Verdict {
-  match policy {
-    :rule(rule) => match (conditions.answer(rule.when, facts), rule.effect) {
-      (some(true), :accept) => :accept
-      (some(true), :reject) => :reject
-      (some(false), _) => :not_applicable
-      (none, :accept) => :undetermined(:might_accept)
-      (none, :reject) => :undetermined(:might_reject)
+fn collect_duties<Duty: Copy + Owned>(outcome: Outcome<Duty>, edit duties: List<Duty>) {
+  claim identical(duties, old duties + duties_in(outcome))
+
+  match outcome.source {
+    :rule(own) => duties.extend(own)
+    :group(method, members) => {
+      for at, won in winners(method, members.map(member => member.verdict)) {
+        if won { collect_duties(members[at], edit duties) }
+      }
     }
-    :group(group) => combine(group.method, group.members.map(member => verdict_of(member, facts)))
   }
 }

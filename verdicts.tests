@@ -1,19 +1,20 @@
 // Each question's name says how `decided` answers it.
 type Question = yes | no | gap | other_gap
+type Sample = Policy<Question, Text>
 
-fn decided(policy: Policy<Question>) -> Decision<Question> {
+fn decided(policy: Sample) -> Decision<Question, Text> {
   policy.decide(Map.of_pairs([(Question.yes, true), (Question.no, false)]))
 }
 
-fn accept_if(question: Question) -> Policy<Question> {
-  :rule(Rule { name: "accept if {question}", effect: :accept, when: :fact(question) })
+fn accept_if(question: Question, take duties: List<Text> = []) -> Sample {
+  :rule(Rule { name: "accept if {question}", effect: :accept, when: :fact(question), duties })
 }
 
-fn reject_if(question: Question) -> Policy<Question> {
-  :rule(Rule { name: "reject if {question}", effect: :reject, when: :fact(question) })
+fn reject_if(question: Question, take duties: List<Text> = []) -> Sample {
+  :rule(Rule { name: "reject if {question}", effect: :reject, when: :fact(question), duties })
 }
 
-fn group(method: Method, take members: List<Policy<Question>>) -> Policy<Question> {
+fn group(method: Method, take members: List<Sample>) -> Sample {
   :group(Group { name: "group", method, members })
 }
 
@@ -48,11 +49,45 @@ test "a possible rejection that its own group overrules doesn't block the top" {
 }
 
 test "missing facts are listed once each, in order, even if the verdict didn't need them" {
-  members: List<Policy<Question>> = [
+  members: List<Sample> = [
     reject_if(:yes),
     accept_if(:other_gap),
     reject_if(:gap),
     reject_if(:other_gap),
   ]
   expect decided(group(each(Method.all), members)).missing == [:other_gap, :gap]
+}
+
+test "every rule that agrees with a rejection-first or acceptance-first group gives its duties" {
+  members: List<Sample> = [
+    accept_if(:yes, ["thank"]),
+    reject_if(:yes, ["record", "notify"]),
+    reject_if(:no, ["never"]),
+    reject_if(:gap, ["in doubt"]),
+    reject_if(:yes, ["record"]),
+    accept_if(:yes, ["file"]),
+  ]
+  expect decided(group(:rejection_first, members)).duties == ["record", "notify", "record"]
+  expect decided(group(:acceptance_first, members)).duties == ["thank", "file"]
+}
+
+test "only the first applicable rule gives its duties, even if a later one agrees" {
+  members: List<Sample> = [
+    accept_if(:no, ["never"]),
+    accept_if(:yes, ["first"]),
+    accept_if(:yes, ["second"]),
+  ]
+  expect decided(group(:first_applicable, members)).duties == ["first"]
+}
+
+test "a rule that was overruled on the way up gives no duties, even if the top agrees with it" {
+  overruled = group(:acceptance_first, [reject_if(:yes, ["overruled"]), accept_if(:yes, ["lost"])])
+  decision = decided(group(:rejection_first, [overruled, reject_if(:yes, ["record"])]))
+  expect decision.verdict == :reject and decision.duties == ["record"]
+}
+
+test "an undetermined verdict has no duties" {
+  method = each(Method.rejection_first, Method.first_applicable, Method.exactly_one)
+  expect decided(group(method, [reject_if(:gap, ["record"]), accept_if(:yes, ["thank"])])).duties
+    == []
 }

@@ -1,0 +1,46 @@
+// What a policy means. The claims are written in terms of these definitions, which are never
+// compiled.
+
+part of verdicts
+
+// What a policy's verdict is.
+pub spec fn verdict_of<Fact: Key + Copy + Owned, Duty: Copy + Owned>(
+  policy: Policy<Fact, Duty>,
+  facts: Map<Fact, Bool>,
+) -> Verdict {
+  match policy {
+    :rule(rule) => match (conditions.answer(rule.when, facts), rule.effect) {
+      (some(true), :accept) => :accept
+      (some(true), :reject) => :reject
+      (some(false), _) => :not_applicable
+      (none, :accept) => :undetermined(:might_accept)
+      (none, :reject) => :undetermined(:might_reject)
+    }
+    :group(group) => combined(group.method, group.members.map(member => verdict_of(member, facts)))
+  }
+}
+
+// The duties that go with a policy's verdict.
+pub spec fn duties_of<Fact: Key + Copy + Owned, Duty: Copy + Owned>(
+  policy: Policy<Fact, Duty>,
+  facts: Map<Fact, Bool>,
+) -> [Duty] {
+  match policy {
+    :rule(rule) => if conditions.answer(rule.when, facts) == true { rule.duties } else { [] }
+    :group(group) => duties_of_first(group.members.size, group.method, group.members, facts)
+  }
+}
+
+// The duties that a group takes from its first `count` members.
+pub spec fn duties_of_first<Fact: Key + Copy + Owned, Duty: Copy + Owned>(
+  count: Int,
+  method: Method,
+  members: [Policy<Fact, Duty>],
+  facts: Map<Fact, Bool>,
+) -> [Duty] {
+  if not (0 < count <= members.size) { return [] }
+  last = count - 1
+  won = wins(method, members.map(member => verdict_of(member, facts)), last)
+  duties_of_first(last, method, members, facts)
+    + if won { duties_of(members[last], facts) } else { [] }
+}
