@@ -82,6 +82,11 @@ pub fn winners(method: Method, members: [Verdict]) -> List<Bool> {
   }
 }
 
+// Whether a group that allows only one member to apply has several that certainly do.
+pub fn is_conflict(method: Method, members: [Verdict]) -> Bool {
+  method is :exactly_one and members.count(member => member.is_decisive()) > 1
+}
+
 fn rejection_first(members: [Verdict]) -> Verdict {
   if members.has(:reject) { return :reject }
   if members.has(:accept) and not members.any(member => member.might_reject()) { return :accept }

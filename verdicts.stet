@@ -7,14 +7,17 @@ pub module
 
 part meaning, proofs/outcomes
 
-import ./combining { combine, combined, winners, wins }
+import ./combining { combine, combined, is_conflict, winners, wins }
 import ./conditions
+import ./steps
 
 pub type Effect = combining.Effect
 pub type Doubt = combining.Doubt
 pub type Verdict = combining.Verdict
 pub type Method = combining.Method
 pub type Condition<Fact: Key + Copy> = conditions.Condition<Fact>
+pub type Step<Fact> = steps.Step<Fact>
+pub type StepKind<Fact> = steps.StepKind<Fact>
 
 pub type Policy<Fact: Key + Copy + Owned, Duty: Copy + Owned> =
   | rule(Rule<Fact, Duty>)
@@ -38,9 +41,11 @@ pub data Group<Fact: Key + Copy + Owned, Duty: Copy + Owned> {
 pub data Decision<Fact: Key + Copy + Owned, Duty: Copy + Owned> {
   verdict: Verdict,
   // The duties of the rules whose accept or reject carried to the top, in the policy's order.
-  duties: List<Duty> = [],
+  duties: List<Duty>,
   // The facts that kept any rule from being evaluated, once each, in the policy's order.
-  missing: List<Fact> = [],
+  missing: List<Fact>,
+  // A step for every rule and group, in the policy's order.
+  trace: List<Step<Fact>>,
 }
 
 // Decides on one submission. A fact that isn't in `facts` is unavailable, and not false.
@@ -53,36 +58,51 @@ pub fn Policy.decide(self, facts: Map<Fact, Bool>) -> Decision<Fact, Duty> {
 
   var missing = Set<Fact>()
   outcome = judge(self, facts, edit missing)
-  var duties = List<Duty>()
+
+  var duties = List<Duty>(), trace = List<Step<Fact>>()
   collect_duties(outcome, edit duties)
-  Decision { verdict: outcome.verdict, duties, missing: missing.keys() }
+  collect_steps(outcome, 0, outcome.verdict.is_decisive(), edit trace)
+  Decision { verdict: outcome.verdict, duties, missing: missing.keys(), trace }
+}
+
+// Returns the trace as text for a person to read, with a line for each step.
+pub fn Decision.explain<Fact: Key + Copy + Owned + Shown, Duty: Copy + Owned>(self) -> Text {
+  @trace.map(step => step.line()).join("\n")
 }
 
 // Verdicts are worked out from the rules up, but which of them carried is only known from the top
 // down. This tree holds the first pass's answers for the second.
-type Outcome<Duty: Copy + Owned> { verdict: Verdict, source: Source<Duty> }
+type Outcome<Fact, Duty> { name: Text, verdict: Verdict, source: Source<Fact, Duty> }
 
-type Source<Duty: Copy + Owned> = rule(List<Duty>) | group(Method, List<Outcome<Duty>>)
+// A rule has its duties if it applied, and the facts that it lacked if it couldn't be evaluated.
+type Source<Fact, Duty> = rule(List<Duty>, List<Fact>) | group(Method, List<Outcome<Fact, Duty>>)
 
 fn judge<Fact: Key + Copy + Owned, Duty: Copy + Owned>(
   policy: Policy<Fact, Duty>,
   facts: Map<Fact, Bool>,
   edit missing: Set<Fact>,
-) -> Outcome<Duty> {
+) -> Outcome<Fact, Duty> {
   claim matches(result, policy, facts)
   claim every fact in missing { (old missing).has(fact) or not facts.has(fact) }
 
   match policy {
-    :rule(rule) => match conditions.evaluate(rule.when, facts) {
-      :known(true) => Outcome { verdict: rule.effect.verdict(), source: :rule(rule.duties) }
-      :known(false) => Outcome { verdict: :not_applicable, source: :rule([]) }
-      :unknown(lacking) => {
-        missing.extend(lacking)
-        Outcome { verdict: :undetermined(rule.effect.doubt()), source: :rule([]) }
+    :rule(rule) => {
+      name = rule.name
+      match conditions.evaluate(rule.when, facts) {
+        :known(true) => Outcome {
+          name,
+          verdict: rule.effect.verdict(),
+          source: :rule(rule.duties, []),
+        }
+        :known(false) => Outcome { name, verdict: :not_applicable, source: :rule([], []) }
+        :unknown(lacking) => {
+          missing.extend(lacking)
+          Outcome { name, verdict: :undetermined(rule.effect.doubt()), source: :rule([], lacking) }
+        }
       }
     }
     :group(group) => {
-      var members = List<Outcome<Duty>>()
+      var members = List<Outcome<Fact, Duty>>()
       for at, member in group.members {
         invariant members.size == at
           and every done in 0..at { matches(members[done], group.members[done], facts) }
@@ -92,19 +112,40 @@ fn judge<Fact: Key + Copy + Owned, Duty: Copy + Owned>(
 
       proof same_duties(members.size, group.method, members, group.members, facts)
       verdict = combine(group.method, members.map(member => member.verdict))
-      Outcome { verdict, source: :group(group.method, members) }
+      Outcome { name: group.name, verdict, source: :group(group.method, members) }
     }
   }
 }
 
-fn collect_duties<Duty: Copy + Owned>(outcome: Outcome<Duty>, edit duties: List<Duty>) {
+fn collect_duties<Fact, Duty: Copy + Owned>(outcome: Outcome<Fact, Duty>, edit duties: List<Duty>) {
   claim identical(duties, old duties + duties_in(outcome))
 
   match outcome.source {
-    :rule(own) => duties.extend(own)
+    :rule(own, _) => duties.extend(own)
     :group(method, members) => {
       for at, won in winners(method, members.map(member => member.verdict)) {
         if won { collect_duties(members[at], edit duties) }
+      }
+    }
+  }
+}
+
+fn collect_steps<Fact: Key + Copy + Owned, Duty>(
+  outcome: Outcome<Fact, Duty>,
+  depth: Size,
+  carried: Bool,
+  edit trace: List<Step<Fact>>,
+) {
+  Outcome { name, verdict, source } = outcome
+  match source {
+    :rule(_, lacking) =>
+      trace.push(Step { name, depth, verdict, carried, kind: :rule(Set.of(lacking).keys()) })
+    :group(method, members) => {
+      verdicts = members.map(member => member.verdict)
+      kind: StepKind<Fact> = if is_conflict(method, verdicts) { :conflict } else { :group(method) }
+      trace.push(Step { name, depth, verdict, carried, kind })
+      for at, won in winners(method, verdicts) {
+        collect_steps(members[at], depth + 1, carried and won, edit trace)
       }
     }
   }

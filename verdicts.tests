@@ -91,3 +91,41 @@ test "an undetermined verdict has no duties" {
   expect decided(group(method, [reject_if(:gap, ["record"]), accept_if(:yes, ["thank"])])).duties
     == []
 }
+
+test "the trace shows every rule and group, and which of them carried" {
+  decision = decided(group(:rejection_first, [
+    group(:acceptance_first, [reject_if(:yes), accept_if(:yes)]),
+    group(:first_applicable, [accept_if(:no), reject_if(:yes), reject_if(:yes), accept_if(:gap)]),
+    reject_if(:gap),
+  ]))
+  expect decision.explain() == """
+    group [rejection first]: reject, carried
+      group [acceptance first]: accept
+        reject if yes: reject
+        accept if yes: accept
+      group [first applicable]: reject, carried
+        accept if no: not applicable
+        reject if yes: reject, carried
+        reject if yes: reject
+        accept if gap: undetermined (might accept), missing gap
+      reject if gap: undetermined (might reject), missing gap
+    """
+}
+
+test "the trace points out a conflict, since no missing fact explains it" {
+  decision = decided(group(:exactly_one, [accept_if(:yes), accept_if(:yes)]))
+  expect decision.missing == []
+  expect decision.trace[0].line()
+    == "group [exactly one]: undetermined (might accept or reject), several members apply"
+}
+
+test "an overlap that a fact could still resolve isn't a conflict" {
+  decision = decided(group(:exactly_one, [accept_if(:yes), accept_if(:gap)]))
+  expect decision.trace[0].kind == :group(:exactly_one)
+}
+
+test "a rule's step lists each of its missing facts once" {
+  when = Condition<Question>.all_of([:fact(:gap), :fact(:other_gap), :negated(:fact(:gap))])
+  decision = decided(:rule(Rule { name: "both", effect: :accept, when }))
+  expect decision.explain() == "both: undetermined (might accept), missing gap, other_gap"
+}

@@ -2,17 +2,17 @@
 
 part of verdicts
 
-spec fn duties_in<Duty: Copy + Owned>(outcome: Outcome<Duty>) -> [Duty] {
+spec fn duties_in<Fact, Duty: Copy + Owned>(outcome: Outcome<Fact, Duty>) -> [Duty] {
   match outcome.source {
-    :rule(own) => own
+    :rule(own, _) => own
     :group(method, members) => duties_in_first(members.size, method, members)
   }
 }
 
-spec fn duties_in_first<Duty: Copy + Owned>(
+spec fn duties_in_first<Fact, Duty: Copy + Owned>(
   count: Int,
   method: Method,
-  members: [Outcome<Duty>],
+  members: [Outcome<Fact, Duty>],
 ) -> [Duty] {
   if not (0 < count <= members.size) { return [] }
   last = count - 1
@@ -21,7 +21,7 @@ spec fn duties_in_first<Duty: Copy + Owned>(
 }
 
 spec fn matches<Fact: Key + Copy + Owned, Duty: Copy + Owned>(
-  outcome: Outcome<Duty>,
+  outcome: Outcome<Fact, Duty>,
   policy: Policy<Fact, Duty>,
   facts: Map<Fact, Bool>,
 ) -> Bool {
@@ -32,7 +32,7 @@ spec fn matches<Fact: Key + Copy + Owned, Duty: Copy + Owned>(
 proof fn same_duties<Fact: Key + Copy + Owned, Duty: Copy + Owned>(
   count: Int,
   method: Method,
-  outcomes: [Outcome<Duty>],
+  outcomes: [Outcome<Fact, Duty>],
   members: [Policy<Fact, Duty>],
   facts: Map<Fact, Bool>,
 ) {

@@ -1,0 +1,46 @@
+// The entries of a trace, and how they read as text.
+
+import ./combining { Method, Verdict }
+
+// What one rule or group said. A group's step is followed by its members', one level deeper.
+pub data Step<Fact> {
+  name: Text,
+  // The top of the policy has a depth of 0.
+  depth: Size,
+  verdict: Verdict,
+  // Whether this accept or reject carried all the way to the top.
+  carried: Bool,
+  kind: StepKind<Fact>,
+}
+
+// A rule lists the facts that kept it from being evaluated, once each. A conflict is an exactly-one
+// group in which several members accepted or rejected, so no further fact can settle it.
+pub type StepKind<Fact> = rule(List<Fact>) | group(Method) | conflict
+
+// Describes the step on one line, which is indented by its depth.
+pub fn Step.line<Fact: Shown>(self) -> Text {
+  indent = "  ".repeat(@depth)
+  said = verdict_words(@verdict) + if @carried { ", carried" } else { "" }
+  match @kind {
+    :rule([]) => "{indent}{@name}: {said}"
+    :rule(missing) => "{indent}{@name}: {said}, missing {missing.map(fact => "{fact}").join(", ")}"
+    :group(method) => "{indent}{@name} [{method_words(method)}]: {said}"
+    :conflict => "{indent}{@name} [{method_words(:exactly_one)}]: {said}, several members apply"
+  }
+}
+
+table verdict_words(verdict: Verdict) -> Str {
+  :accept                         => "accept"
+  :reject                         => "reject"
+  :not_applicable                 => "not applicable"
+  :undetermined(:might_accept)    => "undetermined (might accept)"
+  :undetermined(:might_reject)    => "undetermined (might reject)"
+  :undetermined(:might_do_either) => "undetermined (might accept or reject)"
+}
+
+table method_words(method: Method) -> Str {
+  :rejection_first  => "rejection first"
+  :acceptance_first => "acceptance first"
+  :first_applicable => "first applicable"
+  :exactly_one      => "exactly one"
+}
