@@ -64,6 +64,16 @@ fn evaluate_parts<Fact: Key + Copy>(
   if missing.is_empty() { :known(not settled_by) } else { :unknown(missing) }
 }
 
+// Adds every fact that the condition mentions to `found`.
+pub fn collect_facts<Fact: Key + Copy + Owned>(condition: Condition<Fact>, edit found: Set<Fact>) {
+  match condition {
+    :always => {}
+    :fact(fact) => found.add(fact)
+    :negated(inner) => collect_facts(inner, edit found)
+    :all_of(parts) | :any_of(parts) => for part in parts { collect_facts(part, edit found) }
+  }
+}
+
 // What a condition means, for claims to use.
 pub spec fn answer<Fact: Key + Copy>(condition: Condition<Fact>, facts: Map<Fact, Bool>) -> Bool? {
   match condition {

@@ -48,6 +48,22 @@ pub data Decision<Fact: Key + Copy + Owned, Duty: Copy + Owned> {
   trace: List<Step<Fact>>,
 }
 
+// Makes the facts for `decide`, by calling `look_up` on each fact that the policy mentions, in
+// order. It should return none for one that's unavailable. Each is asked about once, however many
+// rules use it, so that they all see the same answer. If `look_up` fails, so does this.
+pub fn Policy.gather_facts<Fact: Key + Copy + Owned, Duty: Copy + Owned, E>(
+  self,
+  look_up: fn(Fact) -> Bool? fails E,
+) -> Map<Fact, Bool> fails E {
+  var mentioned = Set<Fact>(), facts = Map<Fact, Bool>()
+  collect_facts(self, edit mentioned)
+  for fact in mentioned {
+    if look_up(fact) is some(holds) { facts[fact] = holds }
+  }
+
+  facts
+}
+
 // Decides on one submission. A fact that isn't in `facts` is unavailable, and not false.
 pub fn Policy.decide(self, facts: Map<Fact, Bool>) -> Decision<Fact, Duty> {
   claim result.verdict == verdict_of(self, facts)
@@ -68,6 +84,16 @@ pub fn Policy.decide(self, facts: Map<Fact, Bool>) -> Decision<Fact, Duty> {
 // Returns the trace as text for a person to read, with a line for each step.
 pub fn Decision.explain<Fact: Key + Copy + Owned + Shown, Duty: Copy + Owned>(self) -> Text {
   @trace.map(step => step.line()).join("\n")
+}
+
+fn collect_facts<Fact: Key + Copy + Owned, Duty: Copy + Owned>(
+  policy: Policy<Fact, Duty>,
+  edit found: Set<Fact>,
+) {
+  match policy {
+    :rule(rule) => conditions.collect_facts(rule.when, edit found)
+    :group(group) => for member in group.members { collect_facts(member, edit found) }
+  }
 }
 
 // Verdicts are worked out from the rules up, but which of them carried is only known from the top

@@ -129,3 +129,24 @@ test "a rule's step lists each of its missing facts once" {
   decision = decided(:rule(Rule { name: "both", effect: :accept, when }))
   expect decision.explain() == "both: undetermined (might accept), missing gap, other_gap"
 }
+
+test "each fact is looked up once, and one that's unavailable is left out" {
+  when =
+    Condition<Question>.all_of([:always, :negated(:fact(:no)), :any_of([:fact(:gap), :fact(:yes)])])
+  inner = group(:exactly_one, [:rule(Rule { name: "nested", effect: :reject, when })])
+  var asked = List<Question>()
+  facts = group(:rejection_first, [accept_if(:yes), inner, reject_if(:gap)])
+    .gather_facts(question => {
+      asked.push(question)
+      if question is :gap { none } else { question is :yes }
+    })
+
+  expect asked == [:yes, :no, :gap]
+  expect facts == Map.of_pairs([(Question.yes, true), (Question.no, false)])
+}
+
+data Outage {}
+
+test "a lookup that fails isn't taken for an unavailable fact" {
+  expect accept_if(:yes).gather_facts(_ => fail Outage {}) fails Outage {}
+}
