@@ -1,9 +1,9 @@
 // The laws that the package's users rely on. This file is only here for its proofs, so it can't be
 // imported. The laws are proved with numbers for the facts and the duties.
 
-import ./combining { cannot_reject, combined }
+import ./combining { cannot_accept, cannot_reject, combined }
 import ./conditions { answer }
-import ./verdicts { Method, Policy, Verdict, verdict_of }
+import ./verdicts { Condition, Method, Policy, Verdict, verdict_of }
 
 pub type Sample = Policy<Int, Int>
 pub type Facts = Map<Int, Bool>
@@ -88,4 +88,73 @@ proof fn combining_ignores_order(method: Method, a: [Verdict], b: [Verdict]) {
   require method is :rejection_first | :acceptance_first, is_permutation(a, b)
 
   claim combined(method, a) == combined(method, b)
+}
+
+// A verdict never rests on a guess. Learning more facts can only settle or narrow an undetermined
+// verdict, and only to something that it said it might be.
+pub proof fn more_facts_only_narrow(policy: Sample, facts: Facts, more: Facts) {
+  require extends(more, facts)
+
+  claim if policy.decide(facts) returns early {
+    if policy.decide(more) returns late { narrows(late.verdict, early.verdict) }
+  }
+
+  verdict_narrows(policy, facts, more)
+}
+
+pub spec fn extends(more: Facts, facts: Facts) -> Bool {
+  every fact, holds in facts { more.get(fact) == some(holds) }
+}
+
+pub spec fn narrows(late: Verdict, early: Verdict) -> Bool {
+  match early {
+    :accept | :reject | :not_applicable => late == early
+    :undetermined(:might_accept) => cannot_reject(late)
+    :undetermined(:might_reject) => cannot_accept(late)
+    :undetermined(:might_do_either) => true
+  }
+}
+
+proof fn verdict_narrows(policy: Sample, facts: Facts, more: Facts) {
+  require extends(more, facts)
+
+  claim narrows(verdict_of(policy, more), verdict_of(policy, facts))
+
+  match policy {
+    :rule(rule) => answer_is_kept(rule.when, facts, more)
+    :group(group) => {
+      spec early = group.members.map(member => verdict_of(member, facts))
+      spec late = group.members.map(member => verdict_of(member, more))
+      prove every at in 0..early.size { narrows(late[at], early[at]) } by {
+        verdict_narrows(group.members[at], facts, more)
+      }
+
+      combining_narrows(group.method, late, early)
+    }
+  }
+}
+
+proof fn answer_is_kept(condition: Condition<Int>, facts: Facts, more: Facts) {
+  require extends(more, facts)
+
+  claim answer(condition, facts) is none or answer(condition, more) == answer(condition, facts)
+
+  match condition {
+    :always | :fact(_) => {}
+    :negated(inner) => answer_is_kept(inner, facts, more)
+    :all_of(parts) | :any_of(parts) => {
+      prove every part in parts {
+        answer(part, facts) is none or answer(part, more) == answer(part, facts)
+      } by {
+        answer_is_kept(part, facts, more)
+      }
+    }
+  }
+}
+
+proof fn combining_narrows(method: Method, late: [Verdict], early: [Verdict]) {
+  require late.size == early.size
+  require every at in 0..early.size { narrows(late[at], early[at]) }
+
+  claim narrows(combined(method, late), combined(method, early)) by { cases method }
 }
