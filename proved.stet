@@ -1,9 +1,9 @@
 // The laws that the package's users rely on. This file is only here for its proofs, so it can't be
 // imported. The laws are proved with numbers for the facts and the duties.
 
-import ./combining { cannot_accept, cannot_reject, combined }
+import ./combining { cannot_accept, cannot_reject, combined, wins }
 import ./conditions { answer }
-import ./verdicts { Condition, Method, Policy, Verdict, verdict_of }
+import ./verdicts { Condition, Method, Policy, Verdict, duties_of, duties_of_first, verdict_of }
 
 pub type Sample = Policy<Int, Int>
 pub type Facts = Map<Int, Bool>
@@ -157,4 +157,62 @@ proof fn combining_narrows(method: Method, late: [Verdict], early: [Verdict]) {
   require every at in 0..early.size { narrows(late[at], early[at]) }
 
   claim narrows(combined(method, late), combined(method, early)) by { cases method }
+}
+
+// A duty is returned exactly when its rule applied, and its verdict carried all the way to the top.
+pub proof fn duties_are_those_that_carried(policy: Sample, facts: Facts, duty: Int) {
+  claim if policy.decide(facts) returns decision {
+    decision.duties.has(duty) == is_carried(duty, decision.verdict, policy, facts)
+  }
+
+  // Nobody is told to act on a submission that hasn't been accepted or rejected.
+  claim if policy.decide(facts) returns decision {
+    decision.verdict is :accept | :reject or not decision.duties.has(duty)
+  }
+
+  duty_is_carried(policy, facts, duty)
+}
+
+// Whether a rule with this duty gave this accept or reject, and so did every group above it, with
+// nothing ahead of it in a first-applicable group.
+pub spec fn is_carried(duty: Int, verdict: Verdict, policy: Sample, facts: Facts) -> Bool {
+  if verdict is not (:accept | :reject) or verdict_of(policy, facts) != verdict { return false }
+
+  match policy {
+    :rule(rule) => rule.duties.has(duty)
+    :group(group) => any at in 0..group.members.size {
+      is_carried(duty, verdict, group.members[at], facts)
+        and (group.method is not :first_applicable or every earlier in 0..at {
+          verdict_of(group.members[earlier], facts) is :not_applicable
+        })
+    }
+  }
+}
+
+proof fn duty_is_carried(policy: Sample, facts: Facts, duty: Int) {
+  claim duties_of(policy, facts).has(duty)
+    == is_carried(duty, verdict_of(policy, facts), policy, facts)
+
+  if policy is :group(group) {
+    spec members = group.members
+    prove every at in 0..members.size {
+      duties_of(members[at], facts).has(duty)
+        == is_carried(duty, verdict_of(members[at], facts), members[at], facts)
+    } by {
+      duty_is_carried(members[at], facts, duty)
+    }
+
+    duty_is_a_winners(members.size, group.method, members, facts, duty)
+  }
+}
+
+proof fn duty_is_a_winners(count: Int, method: Method, members: [Sample], facts: Facts, duty: Int) {
+  require 0 <= count <= members.size
+
+  claim duties_of_first(count, method, members, facts).has(duty) == any at in 0..count {
+    wins(method, members.map(member => verdict_of(member, facts)), at)
+      and duties_of(members[at], facts).has(duty)
+  }
+
+  if count > 0 { duty_is_a_winners(count - 1, method, members, facts, duty) }
 }
