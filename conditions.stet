@@ -26,6 +26,10 @@ pub fn evaluate<Fact: Key + Copy>(
     not missing.is_empty() and every fact in missing { not facts.has(fact) }
   }
 
+  claim if result is :unknown(missing) {
+    every fact: Fact { missing.has(fact) == awaits(condition, facts, fact) }
+  }
+
   match condition {
     :always => :known(true)
     :fact(fact) => if facts.get(fact) is some(holds) { :known(holds) } else { :unknown([fact]) }
@@ -51,6 +55,12 @@ fn evaluate_parts<Fact: Key + Copy>(
 
   claim if result is :unknown(missing) {
     not missing.is_empty() and every fact in missing { not facts.has(fact) }
+  }
+
+  claim if result is :unknown(missing) {
+    every fact: Fact {
+      missing.has(fact) == any part in parts { awaits(part, facts, fact) }
+    }
   }
 
   var missing = List<Fact>()
@@ -92,5 +102,19 @@ pub spec fn joined(answers: [Bool?], settled_by: Bool) -> Bool? {
     none
   } else {
     not settled_by
+  }
+}
+
+// Whether a condition is waiting for a fact: the fact is absent, and no part around it is settled.
+pub spec fn awaits<Fact: Key + Copy>(
+  condition: Condition<Fact>,
+  facts: Map<Fact, Bool>,
+  fact: Fact,
+) -> Bool {
+  answer(condition, facts) is none and match condition {
+    :always => false
+    :fact(own) => own == fact
+    :negated(inner) => awaits(inner, facts, fact)
+    :all_of(parts) | :any_of(parts) => any part in parts { awaits(part, facts, fact) }
   }
 }

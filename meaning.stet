@@ -44,3 +44,15 @@ pub spec fn duties_of_first<Fact: Key + Copy + Owned, Duty: Copy + Owned>(
   duties_of_first(last, method, members, facts)
     + if won { duties_of(members[last], facts) } else { [] }
 }
+
+// Whether some rule of a policy is waiting for a fact.
+pub spec fn lacks<Fact: Key + Copy + Owned, Duty: Copy + Owned>(
+  policy: Policy<Fact, Duty>,
+  facts: Map<Fact, Bool>,
+  fact: Fact,
+) -> Bool {
+  match policy {
+    :rule(rule) => conditions.awaits(rule.when, facts, fact)
+    :group(group) => any member in group.members { lacks(member, facts, fact) }
+  }
+}

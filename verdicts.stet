@@ -68,6 +68,7 @@ pub fn Policy.gather_facts<Fact: Key + Copy + Owned, Duty: Copy + Owned, E>(
 pub fn Policy.decide(self, facts: Map<Fact, Bool>) -> Decision<Fact, Duty> {
   claim result.verdict == verdict_of(self, facts)
   claim identical(result.duties, duties_of(self, facts))
+  claim every fact: Fact { result.missing.has(fact) == lacks(self, facts, fact) }
 
   // A fact that was given is never called missing.
   claim every fact in result.missing { not facts.has(fact) }
@@ -109,6 +110,10 @@ fn judge<Fact: Key + Copy + Owned, Duty: Copy + Owned>(
   edit missing: Set<Fact>,
 ) -> Outcome<Fact, Duty> {
   claim matches(result, policy, facts)
+  claim every fact: Fact {
+    missing.has(fact) == ((old missing).has(fact) or lacks(policy, facts, fact))
+  }
+
   claim every fact in missing { (old missing).has(fact) or not facts.has(fact) }
 
   match policy {
