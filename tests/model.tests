@@ -1,0 +1,234 @@
+// Compares the package with a plain model, which knows how to combine only verdicts that are
+// certain. It finds the rest by trying everything that each undetermined member might have said.
+
+import sim
+import verdicts { Condition, Group, Method, Policy, Rule, Verdict }
+
+// With only three, rules often share a fact.
+type Question = signed | large | late
+type Sample = Policy<Question, Int>
+type Facts = Map<Question, Bool>
+
+// One way that things might have gone. `by` is the member that decided, where that matters.
+data World { said: Said, by: Int? = none }
+type Said = accept | reject | nothing | clash
+
+fn options(verdict: Verdict) -> List<Said> {
+  match verdict {
+    :accept => [:accept]
+    :reject => [:reject]
+    :not_applicable => [:nothing]
+    :undetermined(:might_accept) => [:accept, :nothing]
+    :undetermined(:might_reject) => [:reject, :nothing]
+    :undetermined(:might_do_either) => [:accept, :reject, :nothing]
+  }
+}
+
+fn World.after(self, method: Method, at: Int, said: Said) -> World {
+  if said is :nothing { return self }
+
+  match method {
+    :rejection_first => if @said is :reject { self } else { World { said } }
+    :acceptance_first => if @said is :accept { self } else { World { said } }
+    :first_applicable => if @said is :nothing { World { said, by: at } } else { self }
+    :exactly_one => World { said: if @said is :nothing { said } else { :clash } }
+  }
+}
+
+fn group_verdict(method: Method, members: [Verdict]) -> Verdict {
+  var worlds = Set.of([World { said: :nothing }])
+  for at, member in members {
+    worlds = Set.of(
+      worlds.keys().flat_map(world => options(member).map(said => world.after(method, at, said)))
+    )
+  }
+
+  accepts = worlds.any(world => world.said is :accept | :clash)
+  rejects = worlds.any(world => world.said is :reject | :clash)
+  match (accepts, rejects) {
+    (true, true) => :undetermined(:might_do_either)
+    (true, false) => if worlds.size == 1 { :accept } else { :undetermined(:might_accept) }
+    (false, true) => if worlds.size == 1 { :reject } else { :undetermined(:might_reject) }
+    (false, false) => :not_applicable
+  }
+}
+
+// False is 0, unknown is 1 and true is 2.
+fn truth(condition: Condition<Question>, facts: Facts) -> Int {
+  match condition {
+    :always => 2
+    :fact(fact) => match facts.get(fact) {
+      some(false) => 0
+      none => 1
+      some(true) => 2
+    }
+    :negated(inner) => 2 - truth(inner, facts)
+    :all_of(parts) => parts.map(part => truth(part, facts)).min() else 2
+    :any_of(parts) => parts.map(part => truth(part, facts)).max() else 0
+  }
+}
+
+fn gaps(condition: Condition<Question>, facts: Facts) -> List<Question> {
+  if truth(condition, facts) != 1 { return [] }
+
+  match condition {
+    :always => []
+    :fact(fact) => [fact]
+    :negated(inner) => gaps(inner, facts)
+    :all_of(parts) | :any_of(parts) => parts.flat_map(part => gaps(part, facts))
+  }
+}
+
+// A rule or a group, as the model sees it.
+data Row {
+  name: Text,
+  depth: Int = 0,
+  verdict: Verdict,
+  carried: Bool,
+  duties: List<Int> = [],
+  gaps: List<Question> = [],
+  clashes: Bool = false,
+}
+
+fn rows(policy: Sample, facts: Facts) -> List<Row> {
+  match policy {
+    :rule(rule) => [rule_row(rule, facts)]
+    :group(group) => group_rows(group, facts)
+  }
+}
+
+fn rule_row(rule: Rule<Question, Int>, facts: Facts) -> Row {
+  verdict: Verdict = match (truth(rule.when, facts), rule.effect) {
+    (0, _) => :not_applicable
+    (1, :accept) => :undetermined(:might_accept)
+    (1, :reject) => :undetermined(:might_reject)
+    (_, :accept) => :accept
+    (_, :reject) => :reject
+  }
+
+  Row {
+    name: rule.name,
+    verdict,
+    carried: verdict is :accept | :reject,
+    duties: rule.duties,
+    gaps: gaps(rule.when, facts),
+  }
+}
+
+fn group_rows(group: Group<Question, Int>, facts: Facts) -> List<Row> {
+  members = group.members.map(member => rows(member, facts))
+  verdict = group_verdict(group.method, members.map(member => member[0].verdict))
+  clashes = group.method is :exactly_one
+    and members.count(member => member[0].verdict is :accept | :reject) >= 2
+
+  var found: List<Row> = [
+    Row { name: group.name, verdict, carried: verdict is :accept | :reject, clashes },
+  ]
+  var is_open = true
+  for member in members {
+    agrees = is_open and member[0].verdict == verdict
+    if agrees and group.method is :first_applicable { is_open = false }
+    for row in member {
+      found.push(Row { ..row, depth: row.depth + 1, carried: row.carried and agrees })
+    }
+  }
+
+  found
+}
+
+fn without_repeats(questions: [Question]) -> List<Question> {
+  var kept = List<Question>()
+  for question in questions { kept.push_unique(question) }
+  kept
+}
+
+fn expect_agreement(policy: Sample, facts: Facts) {
+  decision = policy.decide(facts)
+  model = rows(policy, facts)
+  expect decision.verdict == model[0].verdict
+  expect decision.duties == model.filter(row => row.carried).flat_map(row => row.duties)
+  expect decision.missing == without_repeats(model.flat_map(row => row.gaps))
+
+  expect decision.trace.size == model.size
+  for at, step in decision.trace {
+    row = model[at]
+    expect step.name == row.name and step.depth == row.depth
+    expect step.verdict == row.verdict and step.carried == row.carried
+    expect (step.kind is :conflict) == row.clashes
+    if step.kind is :rule(missing) { expect missing == without_repeats(row.gaps) }
+  }
+}
+
+test "any policy agrees with the model" (policy: Sample, facts: Facts) {
+  expect_agreement(policy, facts)
+}
+
+test "gathering facts gives the same decision as passing them all" (policy: Sample, facts: Facts) {
+  expect policy.decide(policy.gather_facts(fact => facts.get(fact))) == policy.decide(facts)
+}
+
+// Rules that give each verdict that a rule can, if only `signed` and `large` are known.
+fn every_rule(duty: Int) -> List<Sample> {
+  var rules = List<Sample>()
+  for fact in Question.all {
+    rules.push(:rule(Rule { name: "accept", effect: :accept, when: :fact(fact), duties: [duty] }))
+    rules.push(:rule(Rule { name: "reject", effect: :reject, when: :fact(fact), duties: [duty] }))
+  }
+
+  rules
+}
+
+test "every small nested policy agrees with the model" {
+  outer = each(Method.all)
+  inner = each(Method.all)
+  facts = Map.of_pairs([(Question.signed, true), (Question.large, false)])
+  for a in every_rule(1) {
+    for b in every_rule(2) {
+      for c in every_rule(3) {
+        for d in every_rule(4) {
+          nested: Sample = :group(Group { name: "inner", method: inner, members: [b, c] })
+          expect_agreement(
+            :group(Group { name: "outer", method: outer, members: [a, nested, d] }),
+            facts,
+          )
+        }
+      }
+    }
+  }
+}
+
+fn shuffled(policy: Sample) -> Sample {
+  :group(group) = policy else return policy
+  var members = group.members.map(member => shuffled(member))
+  if group.method is :rejection_first | :acceptance_first {
+    for at in 1..members.size { members.swap(at, Sim.below(at + 1)) }
+  }
+
+  :group(Group { name: group.name, method: group.method, members })
+}
+
+test "reordering changes nothing but the order of the duties and the missing facts" (
+  policy: Sample,
+  facts: Facts,
+) {
+  before = policy.decide(facts)
+  after = shuffled(policy).decide(facts)
+  expect after.verdict == before.verdict
+  expect after.duties.sorted() == before.duties.sorted()
+  expect Set.of(after.missing) == Set.of(before.missing)
+}
+
+test "supplying the missing facts leaves nothing undetermined but a conflict" (
+  policy: Sample,
+  facts: Facts,
+  answers: Set<Question>,
+) {
+  early = policy.decide(facts)
+  var more = copy facts
+  for fact in early.missing { more[fact] = answers.has(fact) }
+
+  late = policy.decide(more)
+  expect late.missing == []
+  expect late.verdict is not :undetermined(_) or late.trace.any(step => step.kind is :conflict)
+  expect early.duties.all(duty => late.duties.has(duty))
+}
