@@ -150,3 +150,23 @@ data Outage {}
 test "a lookup that fails isn't taken for an unavailable fact" {
   expect accept_if(:yes).gather_facts(_ => fail Outage {}) fails Outage {}
 }
+
+test "one possible rejection is noticed among 100,000 accepts" {
+  var members = List.filled(100_000, accept_if(:yes, ["thank"]))
+  expect decided(group(:rejection_first, members)).duties.size == 100_000
+
+  members.push(reject_if(:gap))
+  decision = decided(group(:rejection_first, members))
+  expect decision.verdict == :undetermined(:might_do_either) and decision.duties == []
+}
+
+test "a duty carries through 5,000 levels" {
+  var policy = reject_if(:yes, ["record"])
+  for level in 0..5_000 {
+    policy = group(Method.all[level % 4], [accept_if(:no), policy])
+  }
+
+  decision = decided(policy)
+  expect decision.verdict == :reject and decision.duties == ["record"]
+  expect decision.trace.last()?.depth == 5_000
+}
