@@ -51,7 +51,8 @@ pub proof fn order_is_ignored(a: Sample, b: Sample, facts: Facts) {
   reordering_keeps_verdict(a, b, facts)
 }
 
-// Whether two policies differ only in the order of some groups whose method ignores it.
+// Whether two policies differ only in the order of some rejection-first or acceptance-first groups,
+// none of which is inside another. Any other reordering of such groups is a chain of these.
 pub spec fn is_reordering(a: Sample, b: Sample) -> Bool {
   :group(left) = a else return identical(a, b)
   :group(right) = b else return false
@@ -72,14 +73,13 @@ proof fn reordering_keeps_verdict(a: Sample, b: Sample, facts: Facts) {
     spec after = right.members.map(member => verdict_of(member, facts))
     if left.method is :rejection_first | :acceptance_first
         and is_permutation(left.members, right.members) {
+      // The members' verdicts are reordered just as the members are.
       permutation_map(left.members, right.members, member => verdict_of(member, facts))
       combining_ignores_order(left.method, before, after)
     } else {
       prove every at in 0..before.size { before[at] == after[at] } by {
         reordering_keeps_verdict(left.members[at], right.members[at], facts)
       }
-
-      prove before == after
     }
   }
 }

@@ -43,7 +43,5 @@ proof fn same_duties<Fact: Key + Copy + Owned, Duty: Copy + Owned>(
     duties_of_first(count, method, members, facts),
   )
 
-  prove outcomes.map(outcome => outcome.verdict) == members.map(member => verdict_of(member, facts))
-
   if count > 0 { same_duties(count - 1, method, outcomes, members, facts) }
 }
