@@ -11,3 +11,12 @@
 3. Reordering a rejection-first or acceptance-first group never changes its verdict.
 4. A verdict never rests on a guess: learning a missing fact can't overturn an accept, a reject or a "not applicable".
 5. If a rule can't be evaluated, I'm told which facts it lacked, and never that a fact I gave is missing.
+
+## Other rules that a user would notice
+- Every rule is evaluated, even one that can't affect the verdict, such as one after the winner of a first-applicable group. So it's in the trace, and the facts that it lacks are listed as missing.
+- A first-applicable group is undetermined if an undetermined member comes before its first accept or reject, even when both point the same way, since it isn't known whose duties apply.
+- A duty that two winning rules both carry is returned twice.
+- Only rules have conditions and duties. A group has neither.
+- An empty group is not applicable. An empty `:all_of` holds, and an empty `:any_of` doesn't.
+- The parts of a condition are evaluated separately, so "this fact or its negation" can't be told while the fact is missing.
+- Names are only labels for the trace, and needn't be unique.
