@@ -5,6 +5,8 @@
 
 pub module
 
+must only panic explicitly
+
 part meaning, proofs/outcomes
 
 import ./combining { combine, combined, is_conflict, winners, wins }
@@ -55,6 +57,9 @@ pub fn Policy.gather_facts<Fact: Key + Copy + Owned, Duty: Copy + Owned, E>(
   self,
   look_up: fn(Fact) -> Bool? fails E,
 ) -> Map<Fact, Bool> fails E {
+  claim terminates
+  claim never panics except ["deep recursion"]
+
   var mentioned = Set<Fact>(), facts = Map<Fact, Bool>()
   collect_facts(self, edit mentioned)
   for fact in mentioned {
@@ -66,6 +71,10 @@ pub fn Policy.gather_facts<Fact: Key + Copy + Owned, Duty: Copy + Owned, E>(
 
 // Decides on one submission. A fact that isn't in `facts` is unavailable, and not false.
 pub fn Policy.decide(self, facts: Map<Fact, Bool>) -> Decision<Fact, Duty> {
+  // It returns, unless the policy is nested so deeply that the stack runs out.
+  claim terminates
+  claim never panics except ["deep recursion"]
+
   claim result.verdict == verdict_of(self, facts)
   claim identical(result.duties, duties_of(self, facts))
   claim every fact: Fact { result.missing.has(fact) == lacks(self, facts, fact) }
@@ -84,6 +93,9 @@ pub fn Policy.decide(self, facts: Map<Fact, Bool>) -> Decision<Fact, Duty> {
 
 // Returns the trace as text for a person to read, with a line for each step.
 pub fn Decision.explain<Fact: Key + Copy + Owned + Shown, Duty: Copy + Owned>(self) -> Text {
+  claim terminates
+  claim never panics
+
   @trace.map(step => step.line()).join("\n")
 }
 
@@ -167,6 +179,11 @@ fn collect_steps<Fact: Key + Copy + Owned, Duty>(
   carried: Bool,
   edit trace: List<Step<Fact>>,
 ) {
+  // Each group above this step is already in the trace, so the depth can't overflow.
+  require depth <= trace.size
+
+  claim trace.size > (old trace).size
+
   Outcome { name, verdict, source } = outcome
   match source {
     :rule(_, lacking) =>
@@ -176,6 +193,8 @@ fn collect_steps<Fact: Key + Copy + Owned, Duty>(
       kind: StepKind<Fact> = if is_conflict(method, verdicts) { :conflict } else { :group(method) }
       trace.push(Step { name, depth, verdict, carried, kind })
       for at, won in winners(method, verdicts) {
+        invariant depth < trace.size
+
         collect_steps(members[at], depth + 1, carried and won, edit trace)
       }
     }

@@ -170,3 +170,18 @@ test "a duty carries through 5,000 levels" {
   expect decision.verdict == :reject and decision.duties == ["record"]
   expect decision.trace.last()?.depth == 5_000
 }
+
+test "a fact is found and missed under 5,000 levels of condition" {
+  var when = Condition<Question>.fact(:gap)
+  for level in 0..5_000 {
+    when = match level % 4 {
+      0 => :all_of([:fact(:yes), when])
+      1 => :any_of([when, :fact(:no)])
+      else => :negated(when)
+    }
+  }
+
+  policy: Sample = :rule(Rule { name: "deep", effect: :reject, when })
+  expect decided(policy).missing == [:gap]
+  expect policy.decide(policy.gather_facts(question => question is not :no)).verdict == :reject
+}
