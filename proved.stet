@@ -3,12 +3,15 @@
 
 import ./combining { cannot_accept, cannot_reject, combined, wins }
 import ./conditions { answer }
-import ./verdicts { Condition, Method, Policy, Verdict, duties_of, duties_of_first, verdict_of }
+import ./verdicts {
+  Condition, Group, Method, Policy, Verdict, duties_of, duties_of_first, verdict_of,
+}
 
 pub type Sample = Policy<Int, Int>
 pub type Facts = Map<Int, Bool>
 
-// A rule that might have rejected never lets a rejection-first group accept.
+// A rule that might have rejected never lets a rejection-first group accept, however deep it is and
+// whatever groups it's in, unless one of them overrules it with a certain accept.
 pub proof fn possible_rejection_blocks(policy: Sample, facts: Facts) {
   require has_possible_rejection(policy, facts)
 
@@ -19,12 +22,24 @@ pub proof fn possible_rejection_blocks(policy: Sample, facts: Facts) {
   rejection_is_passed_up(policy, facts)
 }
 
-// Whether a rejecting rule that isn't known not to apply has only rejection-first groups above it.
+// Whether a policy has a rejecting rule that isn't known not to apply, and isn't overruled.
 pub spec fn has_possible_rejection(policy: Sample, facts: Facts) -> Bool {
   match policy {
     :rule(rule) => rule.effect is :reject and answer(rule.when, facts) != some(false)
-    :group(group) => group.method is :rejection_first
-      and any member in group.members { has_possible_rejection(member, facts) }
+    :group(group) => any at in 0..group.members.size {
+      has_possible_rejection(group.members[at], facts) and not overrules(group, at, facts)
+    }
+  }
+}
+
+// Whether a group would disregard a rejection from the member at this position.
+pub spec fn overrules(group: Group<Int, Int>, at: Int, facts: Facts) -> Bool {
+  match group.method {
+    :rejection_first | :exactly_one => false
+    :acceptance_first => any member in group.members { verdict_of(member, facts) is :accept }
+    :first_applicable => any earlier in 0..min(at, group.members.size) {
+      verdict_of(group.members[earlier], facts) is :accept
+    }
   }
 }
 
@@ -32,10 +47,65 @@ proof fn rejection_is_passed_up(policy: Sample, facts: Facts) {
   claim if has_possible_rejection(policy, facts) { not cannot_reject(verdict_of(policy, facts)) }
 
   if policy is :group(group) {
-    prove every member in group.members {
-      if has_possible_rejection(member, facts) { not cannot_reject(verdict_of(member, facts)) }
+    spec verdicts = group.members.map(member => verdict_of(member, facts))
+    prove every at in 0..group.members.size {
+      if has_possible_rejection(group.members[at], facts) and not overrules(group, at, facts) {
+        not cannot_reject(combined(group.method, verdicts))
+      }
     } by {
-      rejection_is_passed_up(member, facts)
+      rejection_is_passed_up(group.members[at], facts)
+      combining_keeps_rejection(group.method, verdicts, at)
+    }
+  }
+}
+
+proof fn combining_keeps_rejection(method: Method, members: [Verdict], at: Int) {
+  require 0 <= at < members.size, not cannot_reject(members[at])
+  require method is not :acceptance_first or not members.has(:accept)
+  require method is not :first_applicable
+    or every earlier in 0..at { members[earlier] is not :accept }
+
+  claim not cannot_reject(combined(method, members)) by { cases method }
+}
+
+// The other way round, nothing else holds a submission back: a verdict only rejects, or says that
+// it might have, because of such a rule or of members that overlap in an exactly-one group.
+pub proof fn rejection_has_a_cause(policy: Sample, facts: Facts) {
+  require not has_possible_rejection(policy, facts), not has_overlap(policy, facts)
+
+  claim if policy.decide(facts) returns decision {
+    decision.verdict is :accept | :not_applicable | :undetermined(:might_accept)
+  }
+
+  rejection_comes_from_below(policy, facts)
+}
+
+// Whether a policy has an exactly-one group with two members that apply or might, and that group
+// isn't overruled.
+pub spec fn has_overlap(policy: Sample, facts: Facts) -> Bool {
+  :group(group) = policy else return false
+  members = group.members
+  (group.method is :exactly_one and any second in 0..members.size {
+    verdict_of(members[second], facts) is not :not_applicable
+      and any first in 0..second { verdict_of(members[first], facts) is not :not_applicable }
+  })
+    or any at in 0..members.size {
+      has_overlap(members[at], facts) and not overrules(group, at, facts)
+    }
+}
+
+proof fn rejection_comes_from_below(policy: Sample, facts: Facts) {
+  claim has_possible_rejection(policy, facts)
+    or has_overlap(policy, facts)
+    or cannot_reject(verdict_of(policy, facts))
+
+  if policy is :group(group) {
+    prove every at in 0..group.members.size {
+      has_possible_rejection(group.members[at], facts)
+        or has_overlap(group.members[at], facts)
+        or cannot_reject(verdict_of(group.members[at], facts))
+    } by {
+      rejection_comes_from_below(group.members[at], facts)
     }
   }
 }

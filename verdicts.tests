@@ -48,6 +48,20 @@ test "a possible rejection that its own group overrules doesn't block the top" {
   expect decided(group(:rejection_first, [inner])).verdict == :accept
 }
 
+test "an accept that's only possible doesn't overrule a possible rejection" {
+  inner = group(each(Method.all), [accept_if(:other_gap), reject_if(:gap)])
+  outer = group(each(Method.all), [accept_if(:other_gap), inner])
+  expect decided(group(:rejection_first, [accept_if(:yes), outer])).verdict
+    == :undetermined(:might_do_either)
+}
+
+test "a first-applicable group overrules only the possible rejections after its accept" {
+  ahead = group(:first_applicable, [reject_if(:gap), accept_if(:yes)])
+  behind = group(:first_applicable, [accept_if(:yes), reject_if(:gap)])
+  expect decided(group(:rejection_first, [ahead])).verdict == :undetermined(:might_do_either)
+  expect decided(group(:rejection_first, [behind])).verdict == :accept
+}
+
 test "missing facts are listed once each, in order, even if the verdict didn't need them" {
   members: List<Sample> = [
     reject_if(:yes),
