@@ -84,6 +84,8 @@ pub fn winners(method: Method, members: [Verdict]) -> List<Bool> {
 
 // Whether a group that allows only one member to apply has several that certainly do.
 pub fn is_conflict(method: Method, members: [Verdict]) -> Bool {
+  claim result == has_conflict(method, members)
+
   method is :exactly_one and members.count(member => member.is_decisive()) > 1
 }
 
@@ -187,4 +189,12 @@ pub spec fn wins(method: Method, members: [Verdict], at: Int) -> Bool {
     and members[at] == combined(method, members)
     and (method is not :first_applicable
       or every earlier in 0..at { members[earlier] is :not_applicable })
+}
+
+// Whether two members of an exactly-one group each accepted or rejected.
+pub spec fn has_conflict(method: Method, members: [Verdict]) -> Bool {
+  method is :exactly_one and any second in 0..members.size {
+    members[second] is :accept | :reject
+      and any first in 0..second { members[first] is :accept | :reject }
+  }
 }

@@ -7,9 +7,9 @@ pub module
 
 must only panic explicitly
 
-part meaning, proofs/outcomes
+part meaning, tracing, proofs/outcomes
 
-import ./combining { combine, combined, is_conflict, winners, wins }
+import ./combining { combine, combined, has_conflict, is_conflict, winners, wins }
 import ./conditions
 import ./steps
 
@@ -82,12 +82,16 @@ pub fn Policy.decide(self, facts: Map<Fact, Bool>) -> Decision<Fact, Duty> {
   // A fact that was given is never called missing.
   claim every fact in result.missing { not facts.has(fact) }
 
+  // The trace has a true step for every rule and group, in order, and nothing else.
+  claim describes_all(result.trace, outline(self, facts), facts)
+
   var missing = Set<Fact>()
   outcome = judge(self, facts, edit missing)
 
   var duties = List<Duty>(), trace = List<Step<Fact>>()
   collect_duties(outcome, edit duties)
-  collect_steps(outcome, 0, outcome.verdict.is_decisive(), edit trace)
+  carried = outcome.verdict.is_decisive()
+  collect_steps(outcome, 0, carried, edit trace, proof_only(self), proof_only(facts))
   Decision { verdict: outcome.verdict, duties, missing: missing.keys(), trace }
 }
 
@@ -121,7 +125,7 @@ fn judge<Fact: Key + Copy + Owned, Duty: Copy + Owned>(
   facts: Map<Fact, Bool>,
   edit missing: Set<Fact>,
 ) -> Outcome<Fact, Duty> {
-  claim matches(result, policy, facts)
+  claim matches(result, policy, facts), mirrors(result, policy, facts)
   claim every fact: Fact {
     missing.has(fact) == ((old missing).has(fact) or lacks(policy, facts, fact))
   }
@@ -149,6 +153,7 @@ fn judge<Fact: Key + Copy + Owned, Duty: Copy + Owned>(
       for at, member in group.members {
         invariant members.size == at
           and every done in 0..at { matches(members[done], group.members[done], facts) }
+        invariant every done in 0..at { mirrors(members[done], group.members[done], facts) }
 
         members.push(judge(member, facts, edit missing))
       }
@@ -173,16 +178,21 @@ fn collect_duties<Fact, Duty: Copy + Owned>(outcome: Outcome<Fact, Duty>, edit d
   }
 }
 
-fn collect_steps<Fact: Key + Copy + Owned, Duty>(
+// `policy` and `facts` are what the outcome was made from. Only the proof reads them.
+fn collect_steps<Fact: Key + Copy + Owned, Duty: Copy + Owned>(
   outcome: Outcome<Fact, Duty>,
   depth: Size,
   carried: Bool,
   edit trace: List<Step<Fact>>,
+  policy: ProofOnly<Policy<Fact, Duty>>,
+  facts: ProofOnly<Map<Fact, Bool>>,
 ) {
   // Each group above this step is already in the trace, so the depth can't overflow.
   require depth <= trace.size
+  proved require mirrors(outcome, policy, facts)
 
   claim trace.size > (old trace).size
+  claim adds_steps(old trace, trace, places_of(policy, facts, depth, carried), facts)
 
   Outcome { name, verdict, source } = outcome
   match source {
@@ -192,10 +202,31 @@ fn collect_steps<Fact: Key + Copy + Owned, Duty>(
       verdicts = members.map(member => member.verdict)
       kind: StepKind<Fact> = if is_conflict(method, verdicts) { :conflict } else { :group(method) }
       trace.push(Step { name, depth, verdict, carried, kind })
+
+      spec parts = members_of(policy)
+      spec own = [Place { policy, depth, carried }]
+      prove verdicts == parts.map(member => verdict_of(member, facts))
       for at, won in winners(method, verdicts) {
         invariant depth < trace.size
+        invariant adds_steps(
+          old trace,
+          trace,
+          own + places_of_first(at, method, parts, facts, depth, carried),
+          facts,
+        )
 
-        collect_steps(members[at], depth + 1, carried and won, edit trace)
+        spec before = trace
+        spec done = own + places_of_first(at, method, parts, facts, depth, carried)
+        spec next = places_of(parts[at], facts, depth + 1, carried and won)
+        collect_steps(
+          members[at],
+          depth + 1,
+          carried and won,
+          edit trace,
+          proof_only(parts[at]),
+          facts,
+        )
+        proof steps_join(old trace, before, trace, done, next, facts)
       }
     }
   }

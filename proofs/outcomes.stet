@@ -45,3 +45,54 @@ proof fn same_duties<Fact: Key + Copy + Owned, Duty: Copy + Owned>(
 
   if count > 0 { same_duties(count - 1, method, outcomes, members, facts) }
 }
+
+// Whether a tree of outcomes has the policy's shape, and all that the trace needs of each part.
+spec fn mirrors<Fact: Key + Copy + Owned, Duty: Copy + Owned>(
+  outcome: Outcome<Fact, Duty>,
+  policy: Policy<Fact, Duty>,
+  facts: Map<Fact, Bool>,
+) -> Bool {
+  outcome.verdict == verdict_of(policy, facts) and match policy {
+    :rule(rule) => outcome.name == rule.name
+      and outcome.source is :rule(_, lacking)
+      and every fact: Fact {
+        lacking.has(fact) == conditions.awaits(rule.when, facts, fact)
+      }
+    :group(group) => outcome.name == group.name
+      and outcome.source is :group(method, members)
+      and method == group.method
+      and members.size == group.members.size
+      and every at in 0..members.size { mirrors(members[at], group.members[at], facts) }
+  }
+}
+
+spec fn members_of<Fact: Key + Copy + Owned, Duty: Copy + Owned>(
+  policy: Policy<Fact, Duty>,
+) -> [Policy<Fact, Duty>] {
+  if policy is :group(group) { group.members } else { [] }
+}
+
+// Whether a trace has only grown, by the steps for these places.
+spec fn adds_steps<Fact: Key + Copy + Owned, Duty: Copy + Owned>(
+  before: [Step<Fact>],
+  after: [Step<Fact>],
+  places: [Place<Fact, Duty>],
+  facts: Map<Fact, Bool>,
+) -> Bool {
+  before.size <= after.size
+    and identical(after[..before.size], before)
+    and describes_all(after[before.size..], places, facts)
+}
+
+proof fn steps_join<Fact: Key + Copy + Owned, Duty: Copy + Owned>(
+  start: [Step<Fact>],
+  middle: [Step<Fact>],
+  end: [Step<Fact>],
+  first: [Place<Fact, Duty>],
+  second: [Place<Fact, Duty>],
+  facts: Map<Fact, Bool>,
+) {
+  require adds_steps(start, middle, first, facts), adds_steps(middle, end, second, facts)
+
+  claim adds_steps(start, end, first + second, facts)
+}
