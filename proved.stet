@@ -4,7 +4,8 @@
 import ./combining { cannot_accept, cannot_reject, combined, wins }
 import ./conditions { answer }
 import ./verdicts {
-  Condition, Group, Method, Policy, Verdict, duties_of, duties_of_first, verdict_of,
+  Condition, Group, Method, Place, Policy, Verdict, duties_of, duties_of_first, outline, places_of,
+  places_of_first, verdict_of,
 }
 
 pub type Sample = Policy<Int, Int>
@@ -285,4 +286,87 @@ proof fn duty_is_a_winners(count: Int, method: Method, members: [Sample], facts:
   }
 
   if count > 0 { duty_is_a_winners(count - 1, method, members, facts, duty) }
+}
+
+// A trace starts with the whole policy, and gives the verdict that the caller got.
+pub proof fn trace_starts_with_the_verdict(policy: Sample, facts: Facts) {
+  claim if policy.decide(facts) returns decision {
+    decision.trace.first() is some(top)
+      and top.depth == 0
+      and top.verdict == decision.verdict
+      and top.carried == (decision.verdict is :accept | :reject)
+  }
+}
+
+// The duties that are returned are those of the rules that the trace marks as carried, in order.
+pub proof fn trace_accounts_for_duties(policy: Sample, facts: Facts) {
+  spec places = outline(policy, facts)
+
+  claim if policy.decide(facts) returns decision {
+    decision.trace.size == places.size
+      and every at in 0..places.size { decision.trace[at].carried == places[at].carried }
+  }
+
+  claim if policy.decide(facts) returns decision { decision.duties == carried_duties(places) }
+
+  // A step that disagrees with the decision is never shown as a reason for it.
+  claim if policy.decide(facts) returns decision {
+    every step in decision.trace {
+      not step.carried or (step.verdict is :accept | :reject and step.verdict == decision.verdict)
+    }
+  }
+
+  places_give_duties(policy, facts, 0, verdict_of(policy, facts) is :accept | :reject)
+  if duties_of(policy, facts).first() is some(duty) { duty_is_carried(policy, facts, duty) }
+}
+
+pub spec fn carried_duties(places: [Place<Int, Int>]) -> [Int] {
+  places.flat_map(place => duties_at(place))
+}
+
+pub spec fn duties_at(place: Place<Int, Int>) -> [Int] {
+  if place.carried and place.policy is :rule(rule) { rule.duties } else { [] }
+}
+
+proof fn places_give_duties(policy: Sample, facts: Facts, depth: Int, carried: Bool) {
+  require not carried or verdict_of(policy, facts) is :accept | :reject
+
+  spec places = places_of(policy, facts, depth, carried)
+  claim carried_duties(places) == if carried { duties_of(policy, facts) } else { [] }
+  claim every place in places {
+    not place.carried or (carried and verdict_of(place.policy, facts) == verdict_of(policy, facts))
+  }
+
+  if policy is :group(group) {
+    first_places_give_duties(group.members.size, group.method, group.members, facts, depth, carried)
+  }
+}
+
+proof fn first_places_give_duties(
+  count: Int,
+  method: Method,
+  members: [Sample],
+  facts: Facts,
+  depth: Int,
+  carried: Bool,
+) {
+  require 0 <= count <= members.size
+
+  spec places = places_of_first(count, method, members, facts, depth, carried)
+  spec verdicts = members.map(member => verdict_of(member, facts))
+  claim carried_duties(places)
+    == if carried { duties_of_first(count, method, members, facts) } else { [] }
+  claim every place in places {
+    not place.carried or (carried and verdict_of(place.policy, facts) == combined(method, verdicts))
+  }
+
+  if count > 0 {
+    first_places_give_duties(count - 1, method, members, facts, depth, carried)
+    places_give_duties(
+      members[count - 1],
+      facts,
+      depth + 1,
+      carried and wins(method, verdicts, count - 1),
+    )
+  }
 }
