@@ -2,10 +2,10 @@
 // imported. The laws are proved with numbers for the facts and the duties.
 
 import ./combining { cannot_accept, cannot_reject, combined, wins }
-import ./conditions { answer }
+import ./conditions { answer, awaits }
 import ./verdicts {
-  Condition, Group, Method, Place, Policy, Verdict, duties_of, duties_of_first, outline, places_of,
-  places_of_first, verdict_of,
+  Condition, Group, Method, Place, Policy, Step, Verdict, describes, duties_of, duties_of_first,
+  lacks, outline, places_of, places_of_first, verdict_of,
 }
 
 pub type Sample = Policy<Int, Int>
@@ -368,5 +368,155 @@ proof fn first_places_give_duties(
       depth + 1,
       carried and wins(method, verdicts, count - 1),
     )
+  }
+}
+
+// A rule that can't be evaluated names some fact, and none that was given. No other rule names any.
+pub proof fn undetermined_rules_name_facts(policy: Sample, facts: Facts) {
+  claim if policy.decide(facts) returns decision {
+    every step in decision.trace { names_facts_if_undetermined(step, facts) }
+  }
+
+  prove every place in outline(policy, facts) {
+    every step: Step<Int> {
+      if describes(step, place, facts) { names_facts_if_undetermined(step, facts) }
+    }
+  } by {
+    if place.policy is :rule(rule) { something_is_awaited(rule.when, facts) }
+  }
+}
+
+pub spec fn names_facts_if_undetermined(step: Step<Int>, facts: Facts) -> Bool {
+  :rule(missing) = step.kind else return true
+  missing.is_empty() == (step.verdict is not :undetermined(_))
+    and every fact in missing { not facts.has(fact) }
+}
+
+proof fn something_is_awaited(condition: Condition<Int>, facts: Facts) {
+  claim answer(condition, facts) is not none or any fact: Int { awaits(condition, facts, fact) }
+  claim every fact: Int {
+    if awaits(condition, facts, fact) { not facts.has(fact) }
+  }
+
+  match condition {
+    :always => {}
+    :fact(fact) => prove facts.has(fact) or awaits(condition, facts, fact)
+    :negated(inner) => something_is_awaited(inner, facts)
+    :all_of(parts) | :any_of(parts) => {
+      prove every part in parts {
+        (answer(part, facts) is not none or any fact: Int { awaits(part, facts, fact) })
+          and every fact: Int {
+            if awaits(part, facts, fact) { not facts.has(fact) }
+          }
+      } by {
+        something_is_awaited(part, facts)
+      }
+    }
+  }
+}
+
+// A decision lists as missing just the facts that the steps of its trace do.
+pub proof fn trace_accounts_for_missing_facts(policy: Sample, facts: Facts) {
+  claim if policy.decide(facts) returns decision {
+    every fact: Int {
+      decision.missing.has(fact)
+        == any step in decision.trace { step.kind is :rule(missing) and missing.has(fact) }
+    }
+  }
+
+  prove every fact: Int {
+    lacks(policy, facts, fact)
+      == any place in outline(policy, facts) { is_awaited_at(place, facts, fact) }
+  } by {
+    places_await(policy, facts, 0, verdict_of(policy, facts) is :accept | :reject, fact)
+  }
+}
+
+spec fn is_awaited_at(place: Place<Int, Int>, facts: Facts, fact: Int) -> Bool {
+  place.policy is :rule(rule) and awaits(rule.when, facts, fact)
+}
+
+proof fn places_await(policy: Sample, facts: Facts, depth: Int, carried: Bool, fact: Int) {
+  claim lacks(policy, facts, fact)
+    == any place in places_of(policy, facts, depth, carried) { is_awaited_at(place, facts, fact) }
+
+  if policy is :group(group) {
+    first_places_await(group.members.size, group.method, group.members, facts, depth, carried, fact)
+  }
+}
+
+proof fn first_places_await(
+  count: Int,
+  method: Method,
+  members: [Sample],
+  facts: Facts,
+  depth: Int,
+  carried: Bool,
+  fact: Int,
+) {
+  require 0 <= count <= members.size
+
+  claim (any at in 0..count { lacks(members[at], facts, fact) })
+    == any place in places_of_first(count, method, members, facts, depth, carried) {
+      is_awaited_at(place, facts, fact)
+    }
+
+  if count > 0 {
+    spec won = wins(method, members.map(member => verdict_of(member, facts)), count - 1)
+    first_places_await(count - 1, method, members, facts, depth, carried, fact)
+    places_await(members[count - 1], facts, depth + 1, carried and won, fact)
+  }
+}
+
+// The list is all that I need: once I've supplied the missing facts, every rule can be evaluated.
+pub proof fn missing_facts_are_enough(policy: Sample, facts: Facts, more: Facts) {
+  require extends(more, facts)
+
+  claim if policy.decide(facts) returns early {
+    if policy.decide(more) returns late {
+      if every fact in early.missing { more.has(fact) } { late.missing.is_empty() }
+    }
+  }
+
+  prove every fact: Int {
+    if lacks(policy, more, fact) { lacks(policy, facts, fact) }
+  } by {
+    still_lacks(policy, facts, more, fact)
+  }
+}
+
+proof fn still_lacks(policy: Sample, facts: Facts, more: Facts, fact: Int) {
+  require extends(more, facts)
+
+  claim if lacks(policy, more, fact) { lacks(policy, facts, fact) }
+
+  match policy {
+    :rule(rule) => still_awaits(rule.when, facts, more, fact)
+    :group(group) => {
+      prove every member in group.members {
+        if lacks(member, more, fact) { lacks(member, facts, fact) }
+      } by {
+        still_lacks(member, facts, more, fact)
+      }
+    }
+  }
+}
+
+proof fn still_awaits(condition: Condition<Int>, facts: Facts, more: Facts, fact: Int) {
+  require extends(more, facts)
+
+  claim if awaits(condition, more, fact) { awaits(condition, facts, fact) }
+
+  answer_is_kept(condition, facts, more)
+  match condition {
+    :always | :fact(_) => {}
+    :negated(inner) => still_awaits(inner, facts, more, fact)
+    :all_of(parts) | :any_of(parts) => {
+      prove every part in parts {
+        if awaits(part, more, fact) { awaits(part, facts, fact) }
+      } by {
+        still_awaits(part, facts, more, fact)
+      }
+    }
   }
 }

@@ -78,6 +78,7 @@ pub fn Policy.decide(self, facts: Map<Fact, Bool>) -> Decision<Fact, Duty> {
   claim result.verdict == verdict_of(self, facts)
   claim identical(result.duties, duties_of(self, facts))
   claim every fact: Fact { result.missing.has(fact) == lacks(self, facts, fact) }
+  claim result.missing.all_distinct(fact => fact)
 
   // A fact that was given is never called missing.
   claim every fact in result.missing { not facts.has(fact) }
