@@ -76,6 +76,10 @@ fn evaluate_parts<Fact: Key + Copy>(
 
 // Adds every fact that the condition mentions to `found`.
 pub fn collect_facts<Fact: Key + Copy + Owned>(condition: Condition<Fact>, edit found: Set<Fact>) {
+  claim every fact: Fact {
+    found.has(fact) == ((old found).has(fact) or mentions(condition, fact))
+  }
+
   match condition {
     :always => {}
     :fact(fact) => found.add(fact)
@@ -116,5 +120,15 @@ pub spec fn awaits<Fact: Key + Copy>(
     :fact(own) => own == fact
     :negated(inner) => awaits(inner, facts, fact)
     :all_of(parts) | :any_of(parts) => any part in parts { awaits(part, facts, fact) }
+  }
+}
+
+// Whether a fact appears anywhere in a condition.
+pub spec fn mentions<Fact: Key + Copy>(condition: Condition<Fact>, fact: Fact) -> Bool {
+  match condition {
+    :always => false
+    :fact(own) => own == fact
+    :negated(inner) => mentions(inner, fact)
+    :all_of(parts) | :any_of(parts) => any part in parts { mentions(part, fact) }
   }
 }

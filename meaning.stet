@@ -56,3 +56,14 @@ pub spec fn lacks<Fact: Key + Copy + Owned, Duty: Copy + Owned>(
     :group(group) => any member in group.members { lacks(member, facts, fact) }
   }
 }
+
+// Whether some rule of a policy has this fact in its condition.
+pub spec fn mentions<Fact: Key + Copy + Owned, Duty: Copy + Owned>(
+  policy: Policy<Fact, Duty>,
+  fact: Fact,
+) -> Bool {
+  match policy {
+    :rule(rule) => conditions.mentions(rule.when, fact)
+    :group(group) => any member in group.members { mentions(member, fact) }
+  }
+}

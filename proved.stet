@@ -5,7 +5,7 @@ import ./combining { cannot_accept, cannot_reject, combined, wins }
 import ./conditions { answer, awaits }
 import ./verdicts {
   Condition, Group, Method, Place, Policy, Step, Verdict, describes, duties_of, duties_of_first,
-  lacks, outline, places_of, places_of_first, verdict_of,
+  lacks, mentions, outline, places_of, places_of_first, verdict_of,
 }
 
 pub type Sample = Policy<Int, Int>
@@ -519,4 +519,41 @@ proof fn still_awaits(condition: Condition<Int>, facts: Facts, more: Facts, fact
       }
     }
   }
+}
+
+// Stands for any lookup at all: it may give a different answer each time, or fail.
+pub port Source {
+  look_up(fact: Int) -> Bool? fails Outage
+}
+
+pub data Outage {}
+
+pub fn gather_from_source(policy: Sample) -> Facts {
+  // Each answer is kept as it was given, and nothing else is, so an unavailable fact is left out.
+  claim if succeeds {
+    every fact: Int {
+      (result.get(fact) == some(true)) == (Source.look_up(fact) returned some(true))
+    }
+  }
+
+  claim if succeeds {
+    every fact: Int {
+      (result.get(fact) == some(false)) == (Source.look_up(fact) returned some(false))
+    }
+  }
+
+  // It asks about every fact that the policy mentions.
+  claim if succeeds {
+    every fact: Int {
+      if mentions(policy, fact) { Source.look_up(fact) returned _ }
+    }
+  }
+
+  // It asks about nothing else, and never twice.
+  claim before Source.look_up(fact) { mentions(policy, fact) and Source.look_up(fact) never called }
+
+  // A lookup that fails isn't taken for an unavailable fact.
+  claim fails == (Source.look_up failed _)
+
+  policy.gather_facts(fact => Source.look_up(fact))
 }

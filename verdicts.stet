@@ -63,6 +63,8 @@ pub fn Policy.gather_facts<Fact: Key + Copy + Owned, Duty: Copy + Owned, E>(
   var mentioned = Set<Fact>(), facts = Map<Fact, Bool>()
   collect_facts(self, edit mentioned)
   for fact in mentioned {
+    invariant every done, _ in facts { not _rest.has(done) }
+
     if look_up(fact) is some(holds) { facts[fact] = holds }
   }
 
@@ -108,6 +110,10 @@ fn collect_facts<Fact: Key + Copy + Owned, Duty: Copy + Owned>(
   policy: Policy<Fact, Duty>,
   edit found: Set<Fact>,
 ) {
+  claim every fact: Fact {
+    found.has(fact) == ((old found).has(fact) or mentions(policy, fact))
+  }
+
   match policy {
     :rule(rule) => conditions.collect_facts(rule.when, edit found)
     :group(group) => for member in group.members { collect_facts(member, edit found) }

@@ -159,6 +159,17 @@ test "each fact is looked up once, and one that's unavailable is left out" {
   expect facts == Map.of_pairs([(Question.yes, true), (Question.no, false)])
 }
 
+test "rules that share a fact see one answer, even if the lookup would change its mind" {
+  policy = group(:rejection_first, [reject_if(:gap), accept_if(:gap)])
+  var calls = 0
+  facts = policy.gather_facts(_ => {
+    calls += 1
+    if calls == 1 { none } else { false }
+  })
+
+  expect facts.is_empty() and policy.decide(facts).missing == [:gap]
+}
+
 data Outage {}
 
 test "a lookup that fails isn't taken for an unavailable fact" {
