@@ -557,3 +557,101 @@ pub fn gather_from_source(policy: Sample) -> Facts {
 
   policy.gather_facts(fact => Source.look_up(fact))
 }
+
+pub fn gather_from_map(policy: Sample, known: Facts) -> Facts {
+  claim every fact: Int {
+    result.get(fact) == if mentions(policy, fact) { known.get(fact) } else { none }
+  }
+
+  policy.gather_facts(fact => known.get(fact))
+}
+
+// Gathering leaves out nothing that matters: I get what I would have got by passing all that I
+// know.
+pub proof fn gathering_loses_nothing(policy: Sample, known: Facts) {
+  claim if gather_from_map(policy, known) returns gathered {
+    if policy.decide(gathered) returns a {
+      if policy.decide(known) returns b {
+        a.verdict == b.verdict
+          and a.duties == b.duties
+          and every fact: Int { a.missing.has(fact) == b.missing.has(fact) }
+      }
+    }
+  }
+
+  prove every gathered: Facts {
+    if agree_on(policy, gathered, known) { means_the_same(policy, gathered, known) }
+  } by {
+    other_facts_are_ignored(policy, gathered, known)
+  }
+}
+
+spec fn agree_on(policy: Sample, a: Facts, b: Facts) -> Bool {
+  every fact: Int {
+    if mentions(policy, fact) { a.get(fact) == b.get(fact) }
+  }
+}
+
+spec fn means_the_same(policy: Sample, a: Facts, b: Facts) -> Bool {
+  verdict_of(policy, a) == verdict_of(policy, b)
+    and duties_of(policy, a) == duties_of(policy, b)
+    and every fact: Int { lacks(policy, a, fact) == lacks(policy, b, fact) }
+}
+
+proof fn other_facts_are_ignored(policy: Sample, a: Facts, b: Facts) {
+  require agree_on(policy, a, b)
+
+  claim means_the_same(policy, a, b)
+
+  match policy {
+    :rule(rule) => condition_ignores_other_facts(rule.when, a, b)
+    :group(group) => {
+      prove every member in group.members { means_the_same(member, a, b) } by {
+        other_facts_are_ignored(member, a, b)
+      }
+
+      prove group.members.map(member => verdict_of(member, a))
+        == group.members.map(member => verdict_of(member, b))
+      first_duties_are_the_same(group.members.size, group.method, group.members, a, b)
+    }
+  }
+}
+
+proof fn first_duties_are_the_same(
+  count: Int,
+  method: Method,
+  members: [Sample],
+  a: Facts,
+  b: Facts,
+) {
+  require members.map(member => verdict_of(member, a))
+    == members.map(member => verdict_of(member, b))
+  require every member in members { duties_of(member, a) == duties_of(member, b) }
+
+  claim duties_of_first(count, method, members, a) == duties_of_first(count, method, members, b)
+
+  if count > 0 { first_duties_are_the_same(count - 1, method, members, a, b) }
+}
+
+proof fn condition_ignores_other_facts(condition: Condition<Int>, a: Facts, b: Facts) {
+  require every fact: Int {
+    if conditions.mentions(condition, fact) { a.get(fact) == b.get(fact) }
+  }
+
+  claim answer(condition, a) == answer(condition, b)
+  claim every fact: Int { awaits(condition, a, fact) == awaits(condition, b, fact) }
+
+  match condition {
+    :always => {}
+    :fact(fact) => prove conditions.mentions(condition, fact)
+    :negated(inner) => condition_ignores_other_facts(inner, a, b)
+    :all_of(parts) | :any_of(parts) => {
+      prove every part in parts {
+        answer(part, a) == answer(part, b)
+          and every fact: Int { awaits(part, a, fact) == awaits(part, b, fact) }
+      } by {
+        condition_ignores_other_facts(part, a, b)
+      }
+    }
+  }
+}
