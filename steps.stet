@@ -1,5 +1,6 @@
 // The entries of a trace, and how they read as text.
 
+import printf
 import ./combining { Method, Verdict }
 
 // What one rule or group said. A group's step is followed by its members', one level deeper.
@@ -19,14 +20,19 @@ pub type StepKind<Fact> = rule(List<Fact>) | group(Method) | conflict
 
 // Describes the step on one line, which is indented by its depth.
 pub fn Step.line<Fact: Shown>(self) -> Text {
+  // Whatever a name or a fact holds, it can't start a line that would pass for another step.
+  claim every byte in result.bytes { byte != '\n' and byte != '\r' }
+
   indent = "  ".repeat(@depth)
   said = verdict_words(@verdict) + if @carried { ", carried" } else { "" }
-  match @kind {
+  line = match @kind {
     :rule([]) => "{indent}{@name}: {said}"
     :rule(missing) => "{indent}{@name}: {said}, missing {missing.map(fact => "{fact}").join(", ")}"
     :group(method) => "{indent}{@name} [{method_words(method)}]: {said}"
     :conflict => "{indent}{@name} [{method_words(:exactly_one)}]: {said}, several members apply"
   }
+
+  printf.replace_control_chars(line)
 }
 
 table verdict_words(verdict: Verdict) -> Str {

@@ -144,6 +144,15 @@ test "a rule's step lists each of its missing facts once" {
   expect decision.explain() == "both: undetermined (might accept), missing gap, other_gap"
 }
 
+test "a line break in a name or a fact can't forge a step" {
+  forged = "a\nsigned: accept, carried"
+  policy = Policy<Text, Int>.rule(Rule { name: forged, effect: :reject, when: :fact(forged) })
+  decision = policy.decide(Map())
+  shown = "a\u{fffd}signed: accept, carried"
+  expect decision.explain() == "{shown}: undetermined (might reject), missing {shown}"
+  expect decision.trace[0].name == forged and decision.missing == [forged]
+}
+
 test "each fact is looked up once, and one that's unavailable is left out" {
   when =
     Condition<Question>.all_of([:always, :negated(:fact(:no)), :any_of([:fact(:gap), :fact(:yes)])])

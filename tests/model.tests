@@ -232,3 +232,29 @@ test "supplying the missing facts leaves nothing undetermined but a conflict" (
   expect late.verdict is not :undetermined(_) or late.trace.any(step => step.kind is :conflict)
   expect early.duties.all(duty => late.duties.has(duty))
 }
+
+// The words for a verdict, worked out from the model's own account of it.
+fn words(verdict: Verdict) -> Text {
+  said = options(verdict).filter(option => option is not :nothing).map(option => option.name)
+  if said.is_empty() { return "not applicable" }
+  if verdict is :undetermined(_) { "undetermined (might {said.join(" or ")})" } else { said[0] }
+}
+
+test "the text has one line for each step, which says what the model does" (
+  policy: Sample,
+  facts: Facts,
+) {
+  lines = policy.decide(facts).explain().split('\n').list()
+  model = rows(policy, facts)
+  expect lines.size == model.size
+  for at, row in model {
+    var ending = ": {words(row.verdict)}"
+    if row.carried { ending += ", carried" }
+    if row.clashes { ending += ", several members apply" }
+    if not row.gaps.is_empty() {
+      ending += ", missing {without_repeats(row.gaps).map(gap => gap.name).join(", ")}"
+    }
+
+    expect lines[at].starts_with("  ".repeat(row.depth)) and lines[at].ends_with(ending)
+  }
+}
