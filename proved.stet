@@ -1,6 +1,8 @@
 // The laws that the package's users rely on. This file is only here for its proofs, so it can't be
 // imported. The laws are proved with numbers for the facts and the duties.
 
+part proofs/laws
+
 import ./combining { cannot_accept, cannot_reject, combined, wins }
 import ./conditions { answer, awaits }
 import ./verdicts {
@@ -44,31 +46,6 @@ pub spec fn overrules(group: Group<Int, Int>, at: Int, facts: Facts) -> Bool {
   }
 }
 
-proof fn rejection_is_passed_up(policy: Sample, facts: Facts) {
-  claim if has_possible_rejection(policy, facts) { not cannot_reject(verdict_of(policy, facts)) }
-
-  if policy is :group(group) {
-    spec verdicts = group.members.map(member => verdict_of(member, facts))
-    prove every at in 0..group.members.size {
-      if has_possible_rejection(group.members[at], facts) and not overrules(group, at, facts) {
-        not cannot_reject(combined(group.method, verdicts))
-      }
-    } by {
-      rejection_is_passed_up(group.members[at], facts)
-      combining_keeps_rejection(group.method, verdicts, at)
-    }
-  }
-}
-
-proof fn combining_keeps_rejection(method: Method, members: [Verdict], at: Int) {
-  require 0 <= at < members.size, not cannot_reject(members[at])
-  require method is not :acceptance_first or not members.has(:accept)
-  require method is not :first_applicable
-    or every earlier in 0..at { members[earlier] is not :accept }
-
-  claim not cannot_reject(combined(method, members)) by { cases method }
-}
-
 // The other way round, nothing else holds a submission back: a verdict only rejects, or says that
 // it might have, because of such a rule or of members that overlap in an exactly-one group.
 pub proof fn rejection_has_a_cause(policy: Sample, facts: Facts) {
@@ -95,22 +72,6 @@ pub spec fn has_overlap(policy: Sample, facts: Facts) -> Bool {
     }
 }
 
-proof fn rejection_comes_from_below(policy: Sample, facts: Facts) {
-  claim has_possible_rejection(policy, facts)
-    or has_overlap(policy, facts)
-    or cannot_reject(verdict_of(policy, facts))
-
-  if policy is :group(group) {
-    prove every at in 0..group.members.size {
-      has_possible_rejection(group.members[at], facts)
-        or has_overlap(group.members[at], facts)
-        or cannot_reject(verdict_of(group.members[at], facts))
-    } by {
-      rejection_comes_from_below(group.members[at], facts)
-    }
-  }
-}
-
 // Reordering a rejection-first or acceptance-first group, at any depth, never changes the verdict.
 pub proof fn order_is_ignored(a: Sample, b: Sample, facts: Facts) {
   require is_reordering(a, b)
@@ -132,33 +93,6 @@ pub spec fn is_reordering(a: Sample, b: Sample) -> Bool {
   (left.method is :rejection_first | :acceptance_first
       and is_permutation(left.members, right.members))
     or every at in 0..left.members.size { is_reordering(left.members[at], right.members[at]) }
-}
-
-proof fn reordering_keeps_verdict(a: Sample, b: Sample, facts: Facts) {
-  require is_reordering(a, b)
-
-  claim verdict_of(a, facts) == verdict_of(b, facts)
-
-  if a is :group(left) and b is :group(right) {
-    spec before = left.members.map(member => verdict_of(member, facts))
-    spec after = right.members.map(member => verdict_of(member, facts))
-    if left.method is :rejection_first | :acceptance_first
-        and is_permutation(left.members, right.members) {
-      // The members' verdicts are reordered just as the members are.
-      permutation_map(left.members, right.members, member => verdict_of(member, facts))
-      combining_ignores_order(left.method, before, after)
-    } else {
-      prove every at in 0..before.size { before[at] == after[at] } by {
-        reordering_keeps_verdict(left.members[at], right.members[at], facts)
-      }
-    }
-  }
-}
-
-proof fn combining_ignores_order(method: Method, a: [Verdict], b: [Verdict]) {
-  require method is :rejection_first | :acceptance_first, is_permutation(a, b)
-
-  claim combined(method, a) == combined(method, b)
 }
 
 // A verdict never rests on a guess. Learning more facts can only settle or narrow an undetermined
@@ -184,50 +118,6 @@ pub spec fn narrows(late: Verdict, early: Verdict) -> Bool {
     :undetermined(:might_reject) => cannot_accept(late)
     :undetermined(:might_do_either) => true
   }
-}
-
-proof fn verdict_narrows(policy: Sample, facts: Facts, more: Facts) {
-  require extends(more, facts)
-
-  claim narrows(verdict_of(policy, more), verdict_of(policy, facts))
-
-  match policy {
-    :rule(rule) => answer_is_kept(rule.when, facts, more)
-    :group(group) => {
-      spec early = group.members.map(member => verdict_of(member, facts))
-      spec late = group.members.map(member => verdict_of(member, more))
-      prove every at in 0..early.size { narrows(late[at], early[at]) } by {
-        verdict_narrows(group.members[at], facts, more)
-      }
-
-      combining_narrows(group.method, late, early)
-    }
-  }
-}
-
-proof fn answer_is_kept(condition: Condition<Int>, facts: Facts, more: Facts) {
-  require extends(more, facts)
-
-  claim answer(condition, facts) is none or answer(condition, more) == answer(condition, facts)
-
-  match condition {
-    :always | :fact(_) => {}
-    :negated(inner) => answer_is_kept(inner, facts, more)
-    :all_of(parts) | :any_of(parts) => {
-      prove every part in parts {
-        answer(part, facts) is none or answer(part, more) == answer(part, facts)
-      } by {
-        answer_is_kept(part, facts, more)
-      }
-    }
-  }
-}
-
-proof fn combining_narrows(method: Method, late: [Verdict], early: [Verdict]) {
-  require late.size == early.size
-  require every at in 0..early.size { narrows(late[at], early[at]) }
-
-  claim narrows(combined(method, late), combined(method, early)) by { cases method }
 }
 
 // A duty is returned exactly when its rule applied, and its verdict carried all the way to the top.
@@ -258,34 +148,6 @@ pub spec fn is_carried(duty: Int, verdict: Verdict, policy: Sample, facts: Facts
         })
     }
   }
-}
-
-proof fn duty_is_carried(policy: Sample, facts: Facts, duty: Int) {
-  claim duties_of(policy, facts).has(duty)
-    == is_carried(duty, verdict_of(policy, facts), policy, facts)
-
-  if policy is :group(group) {
-    spec members = group.members
-    prove every at in 0..members.size {
-      duties_of(members[at], facts).has(duty)
-        == is_carried(duty, verdict_of(members[at], facts), members[at], facts)
-    } by {
-      duty_is_carried(members[at], facts, duty)
-    }
-
-    duty_is_a_winners(members.size, group.method, members, facts, duty)
-  }
-}
-
-proof fn duty_is_a_winners(count: Int, method: Method, members: [Sample], facts: Facts, duty: Int) {
-  require 0 <= count <= members.size
-
-  claim duties_of_first(count, method, members, facts).has(duty) == any at in 0..count {
-    wins(method, members.map(member => verdict_of(member, facts)), at)
-      and duties_of(members[at], facts).has(duty)
-  }
-
-  if count > 0 { duty_is_a_winners(count - 1, method, members, facts, duty) }
 }
 
 // A trace starts with the whole policy, and gives the verdict that the caller got.
@@ -328,49 +190,6 @@ pub spec fn duties_at(place: Place<Int, Int>) -> [Int] {
   if place.carried and place.policy is :rule(rule) { rule.duties } else { [] }
 }
 
-proof fn places_give_duties(policy: Sample, facts: Facts, depth: Int, carried: Bool) {
-  require not carried or verdict_of(policy, facts) is :accept | :reject
-
-  spec places = places_of(policy, facts, depth, carried)
-  claim carried_duties(places) == if carried { duties_of(policy, facts) } else { [] }
-  claim every place in places {
-    not place.carried or (carried and verdict_of(place.policy, facts) == verdict_of(policy, facts))
-  }
-
-  if policy is :group(group) {
-    first_places_give_duties(group.members.size, group.method, group.members, facts, depth, carried)
-  }
-}
-
-proof fn first_places_give_duties(
-  count: Int,
-  method: Method,
-  members: [Sample],
-  facts: Facts,
-  depth: Int,
-  carried: Bool,
-) {
-  require 0 <= count <= members.size
-
-  spec places = places_of_first(count, method, members, facts, depth, carried)
-  spec verdicts = members.map(member => verdict_of(member, facts))
-  claim carried_duties(places)
-    == if carried { duties_of_first(count, method, members, facts) } else { [] }
-  claim every place in places {
-    not place.carried or (carried and verdict_of(place.policy, facts) == combined(method, verdicts))
-  }
-
-  if count > 0 {
-    first_places_give_duties(count - 1, method, members, facts, depth, carried)
-    places_give_duties(
-      members[count - 1],
-      facts,
-      depth + 1,
-      carried and wins(method, verdicts, count - 1),
-    )
-  }
-}
-
 // A rule that can't be evaluated names some fact, and none that was given. No other rule names any.
 pub proof fn undetermined_rules_name_facts(policy: Sample, facts: Facts) {
   claim if policy.decide(facts) returns decision {
@@ -392,29 +211,6 @@ pub spec fn names_facts_if_undetermined(step: Step<Int>, facts: Facts) -> Bool {
     and every fact in missing { not facts.has(fact) }
 }
 
-proof fn something_is_awaited(condition: Condition<Int>, facts: Facts) {
-  claim answer(condition, facts) is not none or any fact: Int { awaits(condition, facts, fact) }
-  claim every fact: Int {
-    if awaits(condition, facts, fact) { not facts.has(fact) }
-  }
-
-  match condition {
-    :always => {}
-    :fact(fact) => prove facts.has(fact) or awaits(condition, facts, fact)
-    :negated(inner) => something_is_awaited(inner, facts)
-    :all_of(parts) | :any_of(parts) => {
-      prove every part in parts {
-        (answer(part, facts) is not none or any fact: Int { awaits(part, facts, fact) })
-          and every fact: Int {
-            if awaits(part, facts, fact) { not facts.has(fact) }
-          }
-      } by {
-        something_is_awaited(part, facts)
-      }
-    }
-  }
-}
-
 // A decision lists as missing just the facts that the steps of its trace do.
 pub proof fn trace_accounts_for_missing_facts(policy: Sample, facts: Facts) {
   claim if policy.decide(facts) returns decision {
@@ -432,42 +228,6 @@ pub proof fn trace_accounts_for_missing_facts(policy: Sample, facts: Facts) {
   }
 }
 
-spec fn is_awaited_at(place: Place<Int, Int>, facts: Facts, fact: Int) -> Bool {
-  place.policy is :rule(rule) and awaits(rule.when, facts, fact)
-}
-
-proof fn places_await(policy: Sample, facts: Facts, depth: Int, carried: Bool, fact: Int) {
-  claim lacks(policy, facts, fact)
-    == any place in places_of(policy, facts, depth, carried) { is_awaited_at(place, facts, fact) }
-
-  if policy is :group(group) {
-    first_places_await(group.members.size, group.method, group.members, facts, depth, carried, fact)
-  }
-}
-
-proof fn first_places_await(
-  count: Int,
-  method: Method,
-  members: [Sample],
-  facts: Facts,
-  depth: Int,
-  carried: Bool,
-  fact: Int,
-) {
-  require 0 <= count <= members.size
-
-  claim (any at in 0..count { lacks(members[at], facts, fact) })
-    == any place in places_of_first(count, method, members, facts, depth, carried) {
-      is_awaited_at(place, facts, fact)
-    }
-
-  if count > 0 {
-    spec won = wins(method, members.map(member => verdict_of(member, facts)), count - 1)
-    first_places_await(count - 1, method, members, facts, depth, carried, fact)
-    places_await(members[count - 1], facts, depth + 1, carried and won, fact)
-  }
-}
-
 // The list is all that I need: once I've supplied the missing facts, every rule can be evaluated.
 pub proof fn missing_facts_are_enough(policy: Sample, facts: Facts, more: Facts) {
   require extends(more, facts)
@@ -482,42 +242,6 @@ pub proof fn missing_facts_are_enough(policy: Sample, facts: Facts, more: Facts)
     if lacks(policy, more, fact) { lacks(policy, facts, fact) }
   } by {
     still_lacks(policy, facts, more, fact)
-  }
-}
-
-proof fn still_lacks(policy: Sample, facts: Facts, more: Facts, fact: Int) {
-  require extends(more, facts)
-
-  claim if lacks(policy, more, fact) { lacks(policy, facts, fact) }
-
-  match policy {
-    :rule(rule) => still_awaits(rule.when, facts, more, fact)
-    :group(group) => {
-      prove every member in group.members {
-        if lacks(member, more, fact) { lacks(member, facts, fact) }
-      } by {
-        still_lacks(member, facts, more, fact)
-      }
-    }
-  }
-}
-
-proof fn still_awaits(condition: Condition<Int>, facts: Facts, more: Facts, fact: Int) {
-  require extends(more, facts)
-
-  claim if awaits(condition, more, fact) { awaits(condition, facts, fact) }
-
-  answer_is_kept(condition, facts, more)
-  match condition {
-    :always | :fact(_) => {}
-    :negated(inner) => still_awaits(inner, facts, more, fact)
-    :all_of(parts) | :any_of(parts) => {
-      prove every part in parts {
-        if awaits(part, more, fact) { awaits(part, facts, fact) }
-      } by {
-        still_awaits(part, facts, more, fact)
-      }
-    }
   }
 }
 
@@ -583,75 +307,5 @@ pub proof fn gathering_loses_nothing(policy: Sample, known: Facts) {
     if agree_on(policy, gathered, known) { means_the_same(policy, gathered, known) }
   } by {
     other_facts_are_ignored(policy, gathered, known)
-  }
-}
-
-spec fn agree_on(policy: Sample, a: Facts, b: Facts) -> Bool {
-  every fact: Int {
-    if mentions(policy, fact) { a.get(fact) == b.get(fact) }
-  }
-}
-
-spec fn means_the_same(policy: Sample, a: Facts, b: Facts) -> Bool {
-  verdict_of(policy, a) == verdict_of(policy, b)
-    and duties_of(policy, a) == duties_of(policy, b)
-    and every fact: Int { lacks(policy, a, fact) == lacks(policy, b, fact) }
-}
-
-proof fn other_facts_are_ignored(policy: Sample, a: Facts, b: Facts) {
-  require agree_on(policy, a, b)
-
-  claim means_the_same(policy, a, b)
-
-  match policy {
-    :rule(rule) => condition_ignores_other_facts(rule.when, a, b)
-    :group(group) => {
-      prove every member in group.members { means_the_same(member, a, b) } by {
-        other_facts_are_ignored(member, a, b)
-      }
-
-      prove group.members.map(member => verdict_of(member, a))
-        == group.members.map(member => verdict_of(member, b))
-      first_duties_are_the_same(group.members.size, group.method, group.members, a, b)
-    }
-  }
-}
-
-proof fn first_duties_are_the_same(
-  count: Int,
-  method: Method,
-  members: [Sample],
-  a: Facts,
-  b: Facts,
-) {
-  require members.map(member => verdict_of(member, a))
-    == members.map(member => verdict_of(member, b))
-  require every member in members { duties_of(member, a) == duties_of(member, b) }
-
-  claim duties_of_first(count, method, members, a) == duties_of_first(count, method, members, b)
-
-  if count > 0 { first_duties_are_the_same(count - 1, method, members, a, b) }
-}
-
-proof fn condition_ignores_other_facts(condition: Condition<Int>, a: Facts, b: Facts) {
-  require every fact: Int {
-    if conditions.mentions(condition, fact) { a.get(fact) == b.get(fact) }
-  }
-
-  claim answer(condition, a) == answer(condition, b)
-  claim every fact: Int { awaits(condition, a, fact) == awaits(condition, b, fact) }
-
-  match condition {
-    :always => {}
-    :fact(fact) => prove conditions.mentions(condition, fact)
-    :negated(inner) => condition_ignores_other_facts(inner, a, b)
-    :all_of(parts) | :any_of(parts) => {
-      prove every part in parts {
-        answer(part, a) == answer(part, b)
-          and every fact: Int { awaits(part, a, fact) == awaits(part, b, fact) }
-      } by {
-        condition_ignores_other_facts(part, a, b)
-      }
-    }
   }
 }
