@@ -46,8 +46,8 @@ pub spec fn overrules(group: Group<Int, Int>, at: Int, facts: Facts) -> Bool {
   }
 }
 
-// The other way round, nothing else holds a submission back: a verdict only rejects, or says that
-// it might have, because of such a rule or of members that overlap in an exactly-one group.
+// The other way round, a verdict only rejects, or says that it might have, because of such a rule
+// or of members that overlap in an exactly-one group.
 pub proof fn rejection_has_a_cause(policy: Sample, facts: Facts) {
   require not has_possible_rejection(policy, facts), not has_overlap(policy, facts)
 
@@ -282,6 +282,7 @@ pub fn gather_from_source(policy: Sample) -> Facts {
   policy.gather_facts(fact => Source.look_up(fact))
 }
 
+// A lookup that always gives the same answers, for the law below.
 pub fn gather_from_map(policy: Sample, known: Facts) -> Facts {
   claim every fact: Int {
     result.get(fact) == if mentions(policy, fact) { known.get(fact) } else { none }

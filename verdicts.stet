@@ -63,6 +63,7 @@ pub fn Policy.gather_facts<Fact: Key + Copy + Owned, Duty: Copy + Owned, E>(
   var mentioned = Set<Fact>(), facts = Map<Fact, Bool>()
   collect_facts(self, edit mentioned)
   for fact in mentioned {
+    // No fact has an answer before its turn, so none is overwritten.
     invariant every done, _ in facts { not _rest.has(done) }
 
     if look_up(fact) is some(holds) { facts[fact] = holds }

@@ -13,6 +13,8 @@ proof fn rejection_is_passed_up(policy: Sample, facts: Facts) {
       }
     } by {
       rejection_is_passed_up(group.members[at], facts)
+
+      // The member might reject, and each method passes that on unless it overrules it.
       combining_keeps_rejection(group.method, verdicts, at)
     }
   }
@@ -24,7 +26,7 @@ proof fn combining_keeps_rejection(method: Method, members: [Verdict], at: Int) 
   require method is not :first_applicable
     or every earlier in 0..at { members[earlier] is not :accept }
 
-  claim not cannot_reject(combined(method, members)) by { cases method }
+  claim not cannot_reject(combined(method, members))
 }
 
 proof fn rejection_comes_from_below(policy: Sample, facts: Facts) {
@@ -304,8 +306,11 @@ proof fn other_facts_are_ignored(policy: Sample, a: Facts, b: Facts) {
         other_facts_are_ignored(member, a, b)
       }
 
+      // The members give the same verdicts, so the same ones win.
       prove group.members.map(member => verdict_of(member, a))
         == group.members.map(member => verdict_of(member, b))
+
+      // And each winner has the same duties.
       first_duties_are_the_same(group.members.size, group.method, group.members, a, b)
     }
   }
