@@ -61,17 +61,45 @@ A group is not applicable if all of its members are. In any other case it's unde
 | `decision.duties` | The duties of the rules whose accept or reject carried to the top, in the policy's order. |
 | `decision.missing` | The facts that kept any rule from being evaluated, once each. |
 | `decision.trace` | A `Step` for each group and rule, with its `name`, `depth`, `verdict`, `kind` and whether it `carried`. The kind is `:rule(missing)`, `:group(method)`, or `:conflict` for an exactly-one group in which several members apply. |
-| `decision.explain()` | The trace as text. |
+| `decision.explain()` | The trace as text, with one line for each step. A control character in a name or a fact, such as a line break, is shown as U+FFFD. |
 
-The package reads and writes nothing itself. A million rules take about half a second. It recurses over the policy, so nesting that's deep enough overflows the stack, which is a panic: in a native build, 100,000 levels worked and a million didn't.
+The package reads and writes nothing itself. A million rules take about half a second.
+
+It recurses over the policy, so nesting that's deep enough overflows the stack, which is a panic. In a native build, 100,000 levels work and a million don't, and a browser has far less room. If you read policies from outside, limit their depth as you read them. `stet add` reports "7 unproved guards that could panic", and all seven are this check of the stack.
 
 ## What's proved
-These hold for every call of `decide` that returns. They're proved with numbers as the facts and duties, and other types run the same generic code.
-- The verdict is the one that Rules and Groups above describe.
-- A rule that might have rejected never lets a rejection-first group accept, whether it's a member or is nested in further rejection-first groups. Nor does any member group that might have rejected.
-- A duty is returned exactly when its rule applied and that verdict carried all the way to the top. A verdict that's undetermined or not applicable has none.
+The laws are in proved.stet, and the claims on `decide` are in verdicts.stet. They're proved with numbers as the facts and duties. Other types run the same generic code, but their own comparing, hashing and printing aren't covered.
+
+**Getting an answer.** `decide`, `gather_facts` and `explain` always end, and can't panic unless deep nesting overflows the stack. That assumes that there's enough memory, and that your lookup ends and doesn't panic. The rest holds for every call that returns.
+
+**The verdict**
+- It's the one that Rules and Groups above describe.
+- A rule that might have rejected never lets a rejection-first group accept, at any depth and through groups of any method, unless one of those overrules it. Only two things do: a member that accepts in an acceptance-first group, and an earlier member that accepts in a first-applicable group.
+- A verdict only rejects, or says that it might have, because of such a rule, or of members that overlap in an exactly-one group that isn't overruled.
 - Reordering a rejection-first or acceptance-first group, at any depth, never changes the verdict.
 - Learning more facts never overturns an accept, a reject or a "not applicable". An undetermined verdict never becomes an accept or a reject that it didn't say it might be.
-- A fact is listed as missing exactly when a rule's condition is waiting for it, and never if you gave it.
 
-The trace, its text, `gather_facts`, and the order and uniqueness of the missing facts are only tested. tests/model.tests compares whole decisions with a plain model, on generated policies and on every policy of one small shape.
+**Duties**
+- A duty is returned exactly when its rule applied and that verdict carried all the way to the top. A verdict that's undetermined or not applicable has none.
+
+**Missing facts**
+- A fact is listed as missing exactly when a rule's condition is waiting for it. It's listed once, and never if you gave it.
+- Once you've supplied the listed facts as well, none is missing.
+
+**The trace**
+- It has one step for each rule and group, in the policy's order, with that part's own name, depth, verdict and kind. The first step has the overall verdict.
+- The duties are just those of the rules that are marked as carried, in order. A step that's marked has the same accept or reject as the decision.
+- A rule's step names just the facts that it's waiting for, once each, and names some exactly when the rule is undetermined. Together the steps name just the decision's missing facts.
+- A step's text never has a line break in it.
+
+**Gathering facts**
+- `gather_facts` asks about each fact that the policy mentions, once, and about no other. It keeps each answer as given, leaves out an unavailable fact, and fails exactly when your lookup does.
+- Deciding on the facts that it gathers from a map gives the same verdict, duties and set of missing facts as deciding on the whole map.
+
+## What's only tested
+- The wording and layout of `explain`.
+- The order of the missing facts, in a decision and in a step, and the order in which `gather_facts` asks.
+- That reordering a group keeps the same duties and missing facts, and that with no fact missing, only a conflict leaves the verdict undetermined.
+- Size: test/large.stet runs a million rules and 100,000 levels.
+
+tests/model.tests compares whole decisions with a plain model, on generated policies and on every policy of one small shape, and compares their text on generated ones. The depth of the stack is the only thing that's checked at run time.
