@@ -2,7 +2,7 @@
 // so these limits give the same result on any machine.
 
 import tasks
-import verdicts { Condition, Policy, Rule }
+import verdicts { Condition, Effect, Group, Method, Policy, Rule }
 
 type Sample = Policy<Int, Int>
 
@@ -18,4 +18,90 @@ test "a condition that was joined one part at a time is decided quickly when its
   policy: Sample = :rule(Rule { name: "joined", effect: :reject, when })
   missing = tasks.isolated(limits: allowance, () => policy.decide(Map()).missing)
   expect missing == List.filled_by(levels, at => levels - 1 - at)
+}
+
+// A large policy is grown by repeating a few layers. Each adds a fact that no other layer has.
+data Layer {
+  join: Join,
+  method: Method,
+  effect: Effect,
+  answer: Answer,
+  // Whether the new part goes ahead of what has been grown so far.
+  is_ahead: Bool,
+}
+
+type Layers = List<Layer> where 1 <= it.size <= 3
+type Join = all_of | any_of | none_of
+type Answer = missing | holds | does_not_hold
+type Shape = deep_condition | wide_condition | deep_group | wide_group
+
+fn Layer.beside<T: Owned>(self, take part: T, take rest: T) -> List<T> {
+  if @is_ahead { [part, rest] } else { [rest, part] }
+}
+
+fn Layer.joined(self, take parts: List<Condition<Int>>) -> Condition<Int> {
+  match @join {
+    :all_of => :all_of(parts)
+    :any_of => :any_of(parts)
+    :none_of => :negated(:any_of(parts))
+  }
+}
+
+fn Layer.rule(self, take when: Condition<Int>) -> Sample {
+  :rule(Rule { name: "rule", effect: @effect, when, duties: [1] })
+}
+
+fn Layer.group(self, take members: List<Sample>) -> Sample {
+  :group(Group { name: "group", method: @method, members })
+}
+
+fn layer_at(layers: Layers, level: Int) -> Layer { layers[level % layers.size] }
+
+fn grown(shape: Shape, layers: Layers) -> Sample {
+  top = layers[0]
+  match shape {
+    :deep_condition => {
+      var when = Condition<Int>.fact(0)
+      for level in 1..levels {
+        layer = layer_at(layers, level)
+        when = layer.joined(layer.beside(Condition<Int>.fact(level), when))
+      }
+
+      top.rule(when)
+    }
+    :wide_condition => top.rule(top.joined(List.filled_by(levels, fact => :fact(fact))))
+    :deep_group => {
+      var policy = top.rule(:fact(0))
+      for level in 1..levels {
+        layer = layer_at(layers, level)
+        policy = layer.group(layer.beside(layer.rule(:fact(level)), policy))
+      }
+
+      policy
+    }
+    :wide_group =>
+      top.group(List.filled_by(levels, fact => layer_at(layers, fact).rule(:fact(fact))))
+  }
+}
+
+fn look_up(layers: Layers, fact: Int) -> Bool? {
+  answer = layer_at(layers, fact).answer
+  if answer is :missing { none } else { answer is :holds }
+}
+
+test "the work is in proportion to the policy, whatever its shape and its facts" (
+  shape: Shape,
+  layers: Layers,
+) {
+  set_time_limit(120s)
+  policy = grown(shape, layers)
+  steps = tasks.isolated(limits: allowance, () => {
+    policy.decide(policy.gather_facts(fact => look_up(layers, fact))).trace.size
+  })
+
+  expect steps == match shape {
+    :deep_condition | :wide_condition => 1
+    :deep_group => 2 * levels - 1
+    :wide_group => levels + 1
+  }
 }
