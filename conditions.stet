@@ -12,7 +12,7 @@ pub type Condition<Fact: Key + Copy> =
 // may repeat.
 pub type Finding<Fact: Key + Copy> = known(Bool) | unknown(List<Fact>)
 
-pub fn evaluate<Fact: Key + Copy>(
+pub fn evaluate<Fact: Key + Copy + Owned>(
   condition: Condition<Fact>,
   facts: Map<Fact, Bool>,
 ) -> Finding<Fact> {
@@ -30,48 +30,73 @@ pub fn evaluate<Fact: Key + Copy>(
     every fact: Fact { missing.has(fact) == awaits(condition, facts, fact) }
   }
 
+  var missing = List<Fact>()
+  holds = evaluate_into(condition, facts, edit missing) else return :unknown(missing)
+  :known(holds)
+}
+
+// Returns the condition's answer, and adds the facts that it's waiting for to `missing`. All of a
+// condition's parts share that one list, so that no fact is moved again at each level above it.
+fn evaluate_into<Fact: Key + Copy + Owned>(
+  condition: Condition<Fact>,
+  facts: Map<Fact, Bool>,
+  edit missing: List<Fact>,
+) -> Bool? {
+  claim result == answer(condition, facts)
+  claim only_grew(old missing, missing)
+  claim added(old missing, missing).is_empty() == (result is not none)
+  claim every fact in added(old missing, missing) { not facts.has(fact) }
+  claim every fact: Fact {
+    added(old missing, missing).has(fact) == awaits(condition, facts, fact)
+  }
+
   match condition {
-    :always => :known(true)
-    :fact(fact) => if facts.get(fact) is some(holds) { :known(holds) } else { :unknown([fact]) }
-    :negated(inner) => match evaluate(inner, facts) {
-      :known(holds) => :known(not holds)
-      :unknown(missing) => :unknown(missing)
+    :always => true
+    :fact(fact) => {
+      if facts.get(fact) is some(holds) { return holds }
+      missing.push(fact)
+      none
     }
-    :all_of(parts) => evaluate_parts(parts, facts, settled_by: false)
-    :any_of(parts) => evaluate_parts(parts, facts, settled_by: true)
+    :negated(inner) => not try evaluate_into(inner, facts, edit missing)
+    :all_of(parts) => evaluate_parts(parts, facts, edit missing, settled_by: false)
+    :any_of(parts) => evaluate_parts(parts, facts, edit missing, settled_by: true)
   }
 }
 
 // One part whose answer is `settled_by` decides the whole, whatever the others lack.
-fn evaluate_parts<Fact: Key + Copy>(
+fn evaluate_parts<Fact: Key + Copy + Owned>(
   parts: [Condition<Fact>],
   facts: Map<Fact, Bool>,
+  edit missing: List<Fact>,
   settled_by: Bool,
-) -> Finding<Fact> {
-  claim match result {
-    :known(holds) => joined(parts.map(part => answer(part, facts)), settled_by) == some(holds)
-    :unknown(_) => joined(parts.map(part => answer(part, facts)), settled_by) is none
-  }
-
-  claim if result is :unknown(missing) {
-    not missing.is_empty() and every fact in missing { not facts.has(fact) }
-  }
-
-  claim if result is :unknown(missing) {
+) -> Bool? {
+  claim result == joined(parts.map(part => answer(part, facts)), settled_by)
+  claim only_grew(old missing, missing)
+  claim added(old missing, missing).is_empty() == (result is not none)
+  claim every fact in added(old missing, missing) { not facts.has(fact) }
+  claim if result is none {
     every fact: Fact {
-      missing.has(fact) == any part in parts { awaits(part, facts, fact) }
+      added(old missing, missing).has(fact) == any part in parts { awaits(part, facts, fact) }
     }
   }
 
-  var missing = List<Fact>()
+  start = missing.size
   for part in parts {
-    match evaluate(part, facts) {
-      :known(holds) => if holds == settled_by { return :known(settled_by) }
-      :unknown(lacking) => missing.append(lacking)
+    if evaluate_into(part, facts, edit missing) == some(settled_by) {
+      missing.truncate(start)
+      return settled_by
     }
   }
 
-  if missing.is_empty() { :known(not settled_by) } else { :unknown(missing) }
+  if missing.size == start { not settled_by } else { none }
+}
+
+spec fn only_grew<Fact: Key + Copy>(before: [Fact], after: [Fact]) -> Bool {
+  before.size <= after.size and identical(after[..before.size], before)
+}
+
+spec fn added<Fact: Key + Copy>(before: [Fact], after: [Fact]) -> [Fact] {
+  after[min(before.size, after.size)..]
 }
 
 // Adds every fact that the condition mentions to `found`.
