@@ -20,6 +20,15 @@ test "a condition that was joined one part at a time is decided quickly when its
   expect missing == List.filled_by(levels, at => levels - 1 - at)
 }
 
+test "the text of a deep policy is of a size that I can log" {
+  var policy: Sample = :rule(Rule { name: "rule", effect: :accept, when: :always })
+  for _ in 0..5_000 {
+    policy = :group(Group { name: "group", method: :first_applicable, members: [policy] })
+  }
+
+  expect policy.decide(Map()).explain().size < 1_000_000
+}
+
 // A large policy is grown by repeating a few layers. Each adds a fact that no other layer has.
 data Layer {
   join: Join,
