@@ -114,3 +114,14 @@ test "the work is in proportion to the policy, whatever its shape and its facts"
     :wide_group => levels + 1
   }
 }
+
+test "the text is in proportion to the policy, and so is the work of making it" (
+  shape: Shape,
+  layers: Layers,
+) {
+  set_time_limit(120s)
+  policy = grown(shape, layers)
+  decision = policy.decide(policy.gather_facts(fact => look_up(layers, fact)))
+  size = tasks.isolated(limits: allowance, () => decision.explain().size)
+  expect size <= 200 * decision.trace.size + 10 * decision.missing.size
+}
