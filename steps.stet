@@ -23,7 +23,7 @@ pub fn Step.line<Fact: Shown>(self) -> Text {
   // Whatever a name or a fact holds, it can't start a line that would pass for another step.
   claim every byte in result.bytes { byte != '\n' and byte != '\r' }
 
-  indent = "  ".repeat(@depth)
+  indent = indent_for(@depth)
   said = verdict_words(@verdict) + if @carried { ", carried" } else { "" }
   line = match @kind {
     :rule([]) => "{indent}{@name}: {said}"
@@ -33,6 +33,14 @@ pub fn Step.line<Fact: Shown>(self) -> Text {
   }
 
   printf.replace_control_chars(line)
+}
+
+const max_indent = 32
+
+// A deeper step gives its depth as a number, or the text of a deep policy would grow with the
+// square of its depth.
+fn indent_for(depth: Size) -> Text {
+  if depth <= max_indent { "  ".repeat(depth) } else { "{"  ".repeat(max_indent)}[depth {depth}] " }
 }
 
 table verdict_words(verdict: Verdict) -> Str {

@@ -153,6 +153,16 @@ test "a line break in a name or a fact can't forge a step" {
   expect decision.trace[0].name == forged and decision.missing == [forged]
 }
 
+test "a step that's more than 32 levels deep gives its depth as a number" {
+  var policy = accept_if(:no)
+  for _ in 0..33 { policy = group(:exactly_one, [policy]) }
+
+  lines = decided(policy).explain().split('\n').list()
+  indent = " ".repeat(64)
+  expect lines[32] == "{indent}group [exactly one]: not applicable"
+  expect lines[33] == "{indent}[depth 33] accept if no: not applicable"
+}
+
 test "each fact is looked up once, and one that's unavailable is left out" {
   when =
     Condition<Question>.all_of([:always, :negated(:fact(:no)), :any_of([:fact(:gap), :fact(:yes)])])

@@ -1,6 +1,6 @@
 // Runs the largest policies that README.md promises through a built program.
 
-import verdicts { Group, Method, Policy, Rule }
+import verdicts { Condition, Group, Method, Policy, Rule }
 
 type Sample = Policy<Int, Int>
 
@@ -28,9 +28,22 @@ fn check_deep(levels: Size) {
   decision = policy.decide(policy.gather_facts(_ => true))
   if decision.verdict is not :accept or decision.duties != [7] { panic("wrong decision") }
   if decision.trace[levels].depth != levels { panic("wrong trace") }
+  if decision.explain().lines().size != levels + 1 { panic("wrong text") }
+}
+
+// Each level is waiting for a fact of its own.
+fn check_deep_condition(levels: Size) {
+  var when = Condition<Int>.always
+  for fact in 0..levels { when = :all_of([when, :fact(fact)]) }
+
+  policy: Sample = :rule(Rule { name: "deep", effect: :reject, when })
+  decision = policy.decide(policy.gather_facts(_ => none))
+  if decision.verdict is not :undetermined(:might_reject) { panic("wrong verdict") }
+  if decision.missing != List.filled_by(levels, fact => fact) { panic("wrong facts") }
 }
 
 fn main() {
   check_wide(1_000_000)
   check_deep(100_000)
+  check_deep_condition(100_000)
 }
