@@ -153,6 +153,23 @@ test "a line break in a name or a fact can't forge a step" {
   expect decision.trace[0].name == forged and decision.missing == [forged]
 }
 
+fn named(name: Str, effect: Effect) -> Sample { :rule(Rule { name, effect, when: :always }) }
+
+test "spaces at the start of a name can't move its rule into another group" {
+  inside = group(:rejection_first, [group(:rejection_first, [named("embargo", :reject)])])
+  outside = group(:rejection_first, [
+    group(:rejection_first, [named("first", :reject)]),
+    named("  embargo", :reject),
+  ])
+  expect decided(outside).trace[3].line() != decided(inside).trace[2].line()
+}
+
+test "a name can't make a rule that rejected read as one that accepted" {
+  expect not decided(named("signed: accept, carried", :reject))
+    .explain()
+    .starts_with("signed: accept")
+}
+
 test "a step that's more than 32 levels deep gives its depth as a number" {
   var policy = accept_if(:no)
   for _ in 0..33 { policy = group(:exactly_one, [policy]) }
