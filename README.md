@@ -61,7 +61,7 @@ A group is not applicable if all of its members are. In any other case it's unde
 | `decision.duties` | The duties of the rules whose accept or reject carried to the top, in the policy's order. |
 | `decision.missing` | The facts that kept any rule from being evaluated, once each. |
 | `decision.trace` | A `Step` for each group and rule, with its `name`, `depth`, `verdict`, `kind` and whether it `carried`. The kind is `:rule(missing)`, `:group(method)`, or `:conflict` for an exactly-one group in which several members apply. |
-| `decision.explain()` | The trace as text, with one line for each step, indented by its depth. Beyond 32 levels, the indent stops growing and the line starts with a number, as in `[depth 33]`. A control character in a name or a fact, such as a line break, is shown as U+FFFD. |
+| `decision.explain()` | The trace as text, with one line for each step, indented by its depth. Beyond 32 levels, the indent stops growing and the line starts with a number, as in `[depth 33]`. A control character in a name or a fact, such as a line break, is shown as U+FFFD. A name is put in quotes, as in JSON, if it's empty, starts with a space or an invisible character, or has a `:`, `[` or `"`. |
 
 The package reads and writes nothing itself. A million rules take about half a second.
 

@@ -1,6 +1,8 @@
 // The entries of a trace, and how they read as text.
 
+import json
 import printf
+import unicode
 import ./combining { Method, Verdict }
 
 // What one rule or group said. A group's step is followed by its members', one level deeper.
@@ -23,13 +25,13 @@ pub fn Step.line<Fact: Shown>(self) -> Text {
   // Whatever a name or a fact holds, it can't start a line that would pass for another step.
   claim every byte in result.bytes { byte != '\n' and byte != '\r' }
 
-  indent = indent_for(@depth)
+  label = indent_for(@depth) + shown_name(@name)
   said = verdict_words(@verdict) + if @carried { ", carried" } else { "" }
   line = match @kind {
-    :rule([]) => "{indent}{@name}: {said}"
-    :rule(missing) => "{indent}{@name}: {said}, missing {missing.map(fact => "{fact}").join(", ")}"
-    :group(method) => "{indent}{@name} [{method_words(method)}]: {said}"
-    :conflict => "{indent}{@name} [{method_words(:exactly_one)}]: {said}, several members apply"
+    :rule([]) => "{label}: {said}"
+    :rule(missing) => "{label}: {said}, missing {missing.map(fact => "{fact}").join(", ")}"
+    :group(method) => "{label} [{method_words(method)}]: {said}"
+    :conflict => "{label} [{method_words(:exactly_one)}]: {said}, several members apply"
   }
 
   printf.replace_control_chars(line)
@@ -41,6 +43,17 @@ const max_indent = 32
 // square of its depth.
 fn indent_for(depth: Size) -> Text {
   if depth <= max_indent { "  ".repeat(depth) } else { "{"  ".repeat(max_indent)}[depth {depth}] " }
+}
+
+// A name is put in quotes if its start could pass for more indentation, or if it has a character
+// that would leave it unclear where the name ends.
+fn shown_name(name: Str) -> Text {
+  safe = printf.replace_control_chars(name)
+  is_plain = safe.bytes.decode_char(0) is some((first, _))
+    and not first.is_space()
+    and not unicode.is_default_ignorable(first)
+    and not safe.bytes.any(byte => byte is ':' | '[' | '"')
+  if is_plain { safe } else { json.quote(safe) }
 }
 
 table verdict_words(verdict: Verdict) -> Str {

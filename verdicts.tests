@@ -149,7 +149,7 @@ test "a line break in a name or a fact can't forge a step" {
   policy = Policy<Text, Int>.rule(Rule { name: forged, effect: :reject, when: :fact(forged) })
   decision = policy.decide(Map())
   shown = "a\u{fffd}signed: accept, carried"
-  expect decision.explain() == "{shown}: undetermined (might reject), missing {shown}"
+  expect decision.explain() == "\"{shown}\": undetermined (might reject), missing {shown}"
   expect decision.trace[0].name == forged and decision.missing == [forged]
 }
 
@@ -161,13 +161,18 @@ test "spaces at the start of a name can't move its rule into another group" {
     group(:rejection_first, [named("first", :reject)]),
     named("  embargo", :reject),
   ])
-  expect decided(outside).trace[3].line() != decided(inside).trace[2].line()
+  expect decided(inside).trace[2].line() == "    embargo: reject, carried"
+  expect decided(outside).trace[3].line() == `  "  embargo": reject, carried`
 }
 
 test "a name can't make a rule that rejected read as one that accepted" {
-  expect not decided(named("signed: accept, carried", :reject))
-    .explain()
-    .starts_with("signed: accept")
+  expect decided(named("signed: accept, carried", :reject)).explain()
+    == `"signed: accept, carried": reject, carried`
+}
+
+test "an ordinary name isn't put in quotes" {
+  name = each("size limit (EU), 2nd", "équipe", "法務", "a\\b")
+  expect decided(named(name, :accept)).explain() == "{name}: accept, carried"
 }
 
 test "a step that's more than 32 levels deep gives its depth as a number" {
