@@ -244,7 +244,10 @@ test "the text has one line for each step, which says what the model does" (
   policy: Sample,
   facts: Facts,
 ) {
-  lines = policy.decide(facts).explain().split('\n').list()
+  decision = policy.decide(facts)
+  lines = decision.explain().split('\n').list()
+  expect lines.map(line => copy line) == decision.trace.map(step => step.line())
+
   model = rows(policy, facts)
   expect lines.size == model.size
   for at, row in model {
@@ -255,6 +258,7 @@ test "the text has one line for each step, which says what the model does" (
       ending += ", missing {without_repeats(row.gaps).map(gap => gap.name).join(", ")}"
     }
 
-    expect lines[at].starts_with("  ".repeat(row.depth)) and lines[at].ends_with(ending)
+    expect lines[at].size - lines[at].trim_start().size == 2 * min(row.depth, 32)
+    expect lines[at].ends_with(ending)
   }
 }
