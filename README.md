@@ -61,11 +61,13 @@ A group is not applicable if all of its members are. In any other case it's unde
 | `decision.duties` | The duties of the rules whose accept or reject carried to the top, in the policy's order. |
 | `decision.missing` | The facts that kept any rule from being evaluated, once each. |
 | `decision.trace` | A `Step` for each group and rule, with its `name`, `depth`, `verdict`, `kind` and whether it `carried`. The kind is `:rule(missing)`, `:group(method)`, or `:conflict` for an exactly-one group in which several members apply. |
-| `decision.explain()` | The trace as text, with one line for each step, indented by its depth. Beyond 32 levels, the indent stops growing and the line starts with a number, as in `[depth 33]`. A control character in a name or a fact, such as a line break, is shown as U+FFFD. A name is put in quotes, as in JSON, if it's empty, starts with a space or an invisible character, or has a `:`, `[` or `"`. |
+| `decision.explain()` | The trace as text, with one line for each step, indented by its depth. |
+
+In that text, the indent stops growing at 32 levels, and a deeper line starts with a number, as in `[depth 33]`. A name is put in quotes, as in JSON, if it's empty, starts with a space or an invisible character, or has a `:`, `[` or `"`. Missing facts come last, as they print, so one that has a comma can read as two. A control character in a name or a fact, such as a line break, is shown as U+FFFD. The text is for people, and a program should read `decision.trace`.
 
 The package reads and writes nothing itself. A million rules take about half a second.
 
-It recurses over the policy, so nesting that's deep enough overflows the stack, which is a panic. In a native build, 100,000 levels work and a million don't, and a browser has far less room. If you read policies from outside, limit their depth as you read them. `stet add` reports "7 unproved guards that could panic", and all seven are this check of the stack.
+It recurses over the policy, so nesting that's deep enough overflows the stack, which is a panic. In a native build, 100,000 levels work and a million don't. In JavaScript, 2,000 work and 5,000 don't, and a browser may have less room. If you read policies from outside, limit their depth as you read them. `stet add` reports "7 unproved guards that could panic", and all seven are this check of the stack.
 
 ## What's proved
 The laws are in proved.stet, and the claims on `decide` are in verdicts.stet. They're proved with numbers as the facts and duties. Other types run the same generic code, but their own comparing, hashing and printing aren't covered.
@@ -97,9 +99,9 @@ The laws are in proved.stet, and the claims on `decide` are in verdicts.stet. Th
 - Deciding on the facts that it gathers from a map gives the same verdict, duties and set of missing facts as deciding on the whole map.
 
 ## What's only tested
-- The wording and layout of `explain`.
+- All that `explain` says: that it has a line for each step, and that a line gives the step's own depth, name and verdict.
 - The order of the missing facts, in a decision and in a step, and the order in which `gather_facts` asks.
 - That reordering a group keeps the same duties and missing facts, and that with no fact missing, only a conflict leaves the verdict undetermined.
-- Size: test/large.stet runs a million rules and 100,000 levels.
+- Size: tests/growth.tests checks that the work and the text stay in proportion to the policy, for deep and wide ones. test/large.stet runs a million rules, and 100,000 levels of groups and of conditions.
 
 tests/model.tests compares whole decisions with a plain model, on generated policies and on every policy of one small shape, and compares their text on generated ones. The depth of the stack is the only thing that's checked at run time.
