@@ -1,13 +1,10 @@
 # Notes
 
 ## Open questions about the spec
-- **Does a rule that might have rejected block a rejection-first group from any depth?** Here it blocks the group that it's in, and the groups further up for as long as the doubt is passed on. A group in between may settle the matter by its own method: an acceptance-first group with a member that accepts does accept, just as it would if the rule had rejected outright.
-- **What does an exactly-one group give when several members apply?** Here it's undetermined, and counts as something that might have gone either way, even if the members agree. So a rejection-first group above it can't accept, and two members that both reject give no reject and no duties.
-- **May a submission be accepted while a duty is in doubt?** Here it may. If one rule accepts and another that could only have accepted can't be evaluated, a rejection-first or acceptance-first group accepts, without the second rule's duties. That's so even if some duty is certain to be owed, as when the doubtful member is a first-applicable group that accepts either way. A reject can likewise come without the duties of a rule that might have rejected too. The facts are listed as missing, so a caller who can't risk that can wait until none are. The alternative is to stay undetermined until the duties are known.
-- **Should there be a limit on nesting?** Here there's none, as the spec gives none, so a policy that's deep enough overflows the stack and panics. A limit would turn that into a failure, which every caller of `decide` would have to handle.
+None.
 
 ## Rules that must always hold
-1. A rule that might have rejected never lets a rejection-first group accept.
+1. A rule that might have rejected never lets a rejection-first group accept, unless a group in between overrules it by its own method.
 2. Duties come only from rules whose verdict carried all the way to the top, and none of those rules' duties is lost.
 3. Reordering a rejection-first or acceptance-first group never changes its verdict.
 4. A verdict never rests on a guess: learning a missing fact can't overturn an accept, a reject or a "not applicable".
@@ -15,8 +12,26 @@
 6. The trace tells the truth about the decision: it starts with the overall verdict, and marks as carried just the rules whose duties count. In its text, no name can pass for another step, depth or verdict.
 7. Gathering facts keeps each answer as given, and never takes an unavailable fact for false, or a failed lookup for an unavailable fact.
 8. The work of a call, and the size of the trace's text, stay in proportion to the policy, however it's nested.
+9. No duty takes me by surprise: whatever facts I learn later, each duty that's then owed was already owed, or was pending with that verdict as its effect.
+10. Learning only facts that aren't needed never changes the verdict or the duties.
+11. Gathering only what's needed gives the same verdict and duties as looking up everything.
 
 ## Other rules that a user would notice
+- An inner group may overrule a possible rejection by its own method, just as it would an outright one.
+- An exactly-one group in which several members apply is undetermined, even if they agree. So it gives no duties, and a rejection-first group above it can't accept.
+- A verdict may stand while duties are in doubt. The pending duties show that.
+- Nesting has no limit, so a policy that's deep enough overflows the stack and panics.
+- A rule's duties are pending if it applies or can't be evaluated, it hasn't carried, and no group above it blocks it. Each entry gives the duty, the rule's name and its effect, in the policy's order, with repeats kept. A group blocks a rule that's one of its members, or inside one, in just these cases:
+  - Rejection first: the rule's effect is accept, and another member rejects.
+  - Acceptance first: the rule's effect is reject, and another member accepts.
+  - First applicable: an earlier member accepts or rejects.
+  - Exactly one: another member accepts or rejects.
+- The needed facts are those lacked by rules that matter, once each, in the order in which those rules name them. A decision with none is final. The top of the policy matters, and a member of a group that matters does too if either is true:
+  - It has a pending duty, itself or at any depth.
+  - Both it and the group are undetermined. This doesn't count in an exactly-one group where several members accept or reject, or after a first-applicable group's first accept or reject.
+- Both lists go by those rules alone, so they may hold something that turns out not to count, and a final decision may still have pending duties.
+- Within a rule, needed facts come in the order of its missing facts: a mention in a part of the condition that's already settled doesn't count.
+- Gathering only what's needed starts from the facts that I give, and each time asks about the first needed fact that it hasn't yet asked about, judged on all that's known by then. It never asks about a fact that I gave, or about one twice. An unavailable fact stays unknown, and a lookup that fails ends it with that failure. It returns all of my facts, even those that the policy doesn't mention, and then the answers.
 - Every rule is evaluated, even one that can't affect the verdict, such as one after the winner of a first-applicable group. So it's in the trace, and the facts that it lacks are listed as missing.
 - A first-applicable group is undetermined if an undetermined member comes before its first accept or reject, even when both point the same way, since it isn't known whose duties apply.
 - A duty that two winning rules both carry is returned twice.
