@@ -89,6 +89,25 @@ pub fn is_conflict(method: Method, members: [Verdict]) -> Bool {
   method is :exactly_one and members.count(member => member.is_decisive()) > 1
 }
 
+// Says of each member whether the other members keep the rules in it that have this effect from
+// ever carrying.
+pub fn blocked(method: Method, members: [Verdict], effect: Effect) -> List<Bool> {
+  claim result.size == members.size
+
+  first = members.find_where(member => is_blocker(method, member, effect)) else members.size
+  last = members.find_last_where(member => is_blocker(method, member, effect)) else -1
+  List.filled_by(members.size, at => first < at or (at < last and method is not :first_applicable))
+}
+
+// Whether a member with this verdict blocks the rules with this effect in the other members. In a
+// first-applicable group, it only blocks those after it.
+pub table is_blocker(method: Method, member: Verdict, effect: Effect) -> Bool {
+  :rejection_first                  | :reject            | :accept => true
+  :acceptance_first                 | :accept            | :reject => true
+  :first_applicable or :exactly_one | :accept or :reject | _       => true
+  _                                 | _                  | _       => false
+}
+
 fn rejection_first(members: [Verdict]) -> Verdict {
   if members.has(:reject) { return :reject }
   if members.has(:accept) and not members.any(member => member.might_reject()) { return :accept }

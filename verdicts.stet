@@ -9,7 +9,7 @@ must only panic explicitly
 
 part meaning, tracing, proofs/outcomes
 
-import ./combining { combine, combined, has_conflict, is_conflict, winners, wins }
+import ./combining { blocked, combine, combined, has_conflict, is_conflict, winners, wins }
 import ./conditions
 import ./steps
 
@@ -48,6 +48,17 @@ pub data Decision<Fact: Key + Copy + Owned, Duty: Copy + Owned> {
   missing: List<Fact>,
   // A step for every rule and group, in the policy's order.
   trace: List<Step<Fact>>,
+  // The duties that may still become owed as more facts are learned, in the policy's order.
+  pending: List<PendingDuty<Duty>>,
+}
+
+pub data PendingDuty<Duty: Copy + Owned> {
+  duty: Duty,
+  // The name of its rule. A rule's entries share it, or a long name with many duties would take
+  // memory out of all proportion to the policy.
+  rule: Frozen<Text>,
+  // The verdict with which it would be owed.
+  effect: Effect,
 }
 
 // Makes the facts for `decide`, by calling `look_up` on each fact that the policy mentions, in
@@ -96,7 +107,10 @@ pub fn Policy.decide(self, facts: Map<Fact, Bool>) -> Decision<Fact, Duty> {
   collect_duties(outcome, edit duties)
   carried = outcome.verdict.is_decisive()
   collect_steps(outcome, 0, carried, edit trace, proof_only(self), proof_only(facts))
-  Decision { verdict: outcome.verdict, duties, missing: missing.keys(), trace }
+
+  var pending = List<PendingDuty<Duty>>()
+  collect_open(outcome, Standing { carried }, edit pending)
+  Decision { verdict: outcome.verdict, duties, missing: missing.keys(), trace, pending }
 }
 
 // Returns the trace as text for a person to read, with a line for each step.
@@ -125,8 +139,11 @@ fn collect_facts<Fact: Key + Copy + Owned, Duty: Copy + Owned>(
 // down. This tree holds the first pass's answers for the second.
 type Outcome<Fact, Duty> { name: Text, verdict: Verdict, source: Source<Fact, Duty> }
 
-// A rule has its duties if it applied, and the facts that it lacked if it couldn't be evaluated.
-type Source<Fact, Duty> = rule(List<Duty>, List<Fact>) | group(Method, List<Outcome<Fact, Duty>>)
+// A rule has its duties if it applied or might have, and the facts that it lacked if it couldn't be
+// evaluated.
+type Source<Fact, Duty> =
+  | rule(Effect, List<Duty>, List<Fact>)
+  | group(Method, List<Outcome<Fact, Duty>>)
 
 fn judge<Fact: Key + Copy + Owned, Duty: Copy + Owned>(
   policy: Policy<Fact, Duty>,
@@ -142,17 +159,21 @@ fn judge<Fact: Key + Copy + Owned, Duty: Copy + Owned>(
 
   match policy {
     :rule(rule) => {
-      name = rule.name
+      Rule { name, effect, duties, .. } = rule
       match conditions.evaluate(rule.when, facts) {
         :known(true) => Outcome {
           name,
-          verdict: rule.effect.verdict(),
-          source: :rule(rule.duties, []),
+          verdict: effect.verdict(),
+          source: :rule(effect, duties, []),
         }
-        :known(false) => Outcome { name, verdict: :not_applicable, source: :rule([], []) }
+        :known(false) => Outcome { name, verdict: :not_applicable, source: :rule(effect, [], []) }
         :unknown(lacking) => {
           missing.extend(lacking)
-          Outcome { name, verdict: :undetermined(rule.effect.doubt()), source: :rule([], lacking) }
+          Outcome {
+            name,
+            verdict: :undetermined(effect.doubt()),
+            source: :rule(effect, duties, lacking),
+          }
         }
       }
     }
@@ -177,10 +198,56 @@ fn collect_duties<Fact, Duty: Copy + Owned>(outcome: Outcome<Fact, Duty>, edit d
   claim identical(duties, old duties + duties_in(outcome))
 
   match outcome.source {
-    :rule(own, _) => duties.extend(own)
+    :rule(_, own, _) => if outcome.verdict.is_decisive() { duties.extend(own) }
     :group(method, members) => {
       for at, won in winners(method, members.map(member => member.verdict)) {
         if won { collect_duties(members[at], edit duties) }
+      }
+    }
+  }
+}
+
+// What the groups above a rule or a group have made of it.
+data Standing {
+  // Whether its accept or reject carried all the way to the top.
+  carried: Bool,
+  // Whether one of them blocks the rules in it that accept, or those that reject.
+  accepts_blocked: Bool = false,
+  rejects_blocked: Bool = false,
+}
+
+// Adds what's still open in an outcome: its pending duties.
+fn collect_open<Fact: Key + Copy + Owned, Duty: Copy + Owned>(
+  outcome: Outcome<Fact, Duty>,
+  standing: Standing,
+  edit pending: List<PendingDuty<Duty>>,
+) {
+  match outcome.source {
+    :rule(effect, own, _) => {
+      is_blocked = if effect is :accept {
+        standing.accepts_blocked
+      } else {
+        standing.rejects_blocked
+      }
+
+      if own.is_empty() or standing.carried or is_blocked { return }
+
+      rule = Frozen.of(outcome.name)
+      pending.append(own.map(duty => PendingDuty { duty, rule, effect }))
+    }
+    :group(method, members) => {
+      verdicts = members.map(member => member.verdict)
+      won = winners(method, verdicts)
+      accepts_blocked = blocked(method, verdicts, :accept)
+      rejects_blocked = blocked(method, verdicts, :reject)
+      for at, member in members {
+        inner = Standing {
+          carried: standing.carried and won[at],
+          accepts_blocked: standing.accepts_blocked or accepts_blocked[at],
+          rejects_blocked: standing.rejects_blocked or rejects_blocked[at],
+        }
+
+        collect_open(member, inner, edit pending)
       }
     }
   }
@@ -204,7 +271,7 @@ fn collect_steps<Fact: Key + Copy + Owned, Duty: Copy + Owned>(
 
   Outcome { name, verdict, source } = outcome
   match source {
-    :rule(_, lacking) =>
+    :rule(_, _, lacking) =>
       trace.push(Step { name, depth, verdict, carried, kind: :rule(Set.of(lacking).keys()) })
     :group(method, members) => {
       verdicts = members.map(member => member.verdict)

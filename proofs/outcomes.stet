@@ -4,7 +4,7 @@ part of verdicts
 
 spec fn duties_in<Fact, Duty: Copy + Owned>(outcome: Outcome<Fact, Duty>) -> [Duty] {
   match outcome.source {
-    :rule(own, _) => own
+    :rule(_, own, _) => if outcome.verdict is :accept | :reject { own } else { [] }
     :group(method, members) => duties_in_first(members.size, method, members)
   }
 }
@@ -54,7 +54,7 @@ spec fn mirrors<Fact: Key + Copy + Owned, Duty: Copy + Owned>(
 ) -> Bool {
   outcome.verdict == verdict_of(policy, facts) and match policy {
     :rule(rule) => outcome.name == rule.name
-      and outcome.source is :rule(_, lacking)
+      and outcome.source is :rule(_, _, lacking)
       and every fact: Fact {
         lacking.has(fact) == conditions.awaits(rule.when, facts, fact)
       }

@@ -29,6 +29,13 @@ test "the text of a deep policy is of a size that I can log" {
   expect policy.decide(Map()).explain().size < 1_000_000
 }
 
+test "a rule's name isn't copied for each of its pending duties" {
+  duties = List.filled_by(levels, duty => duty)
+  policy: Sample = :rule(Rule { name: "n".repeat(levels), effect: :accept, when: :fact(0), duties })
+  limits = tasks.Limits { ..allowance, memory: 1_000 * levels }
+  expect tasks.isolated(limits: limits, () => policy.decide(Map()).pending.size) == levels
+}
+
 // A large policy is grown by repeating a few layers. Each adds a fact that no other layer has.
 data Layer {
   join: Join,

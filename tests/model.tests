@@ -2,7 +2,7 @@
 // certain. It finds the rest by trying everything that each undetermined member might have said.
 
 import sim
-import verdicts { Condition, Group, Method, Policy, Rule, Verdict }
+import verdicts { Condition, Effect, Group, Method, Policy, Rule, Verdict }
 
 // With only three, rules often share a fact.
 type Question = signed | large | late
@@ -88,6 +88,9 @@ data Row {
   duties: List<Int> = [],
   gaps: List<Question> = [],
   clashes: Bool = false,
+  // A group has no effect.
+  effect: Effect? = none,
+  blocked: Bool = false,
 }
 
 fn rows(policy: Sample, facts: Facts) -> List<Row> {
@@ -112,6 +115,7 @@ fn rule_row(rule: Rule<Question, Int>, facts: Facts) -> Row {
     carried: verdict is :accept | :reject,
     duties: rule.duties,
     gaps: gaps(rule.when, facts),
+    effect: rule.effect,
   }
 }
 
@@ -125,15 +129,30 @@ fn group_rows(group: Group<Question, Int>, facts: Facts) -> List<Row> {
     Row { name: group.name, verdict, carried: verdict is :accept | :reject, clashes },
   ]
   var is_open = true
-  for member in members {
+  for at, member in members {
+    earlier = members[..at].map(other => other[0].verdict)
+    others = earlier + members[at + 1..].map(other => other[0].verdict)
     agrees = is_open and member[0].verdict == verdict
     if agrees and group.method is :first_applicable { is_open = false }
     for row in member {
-      found.push(Row { ..row, depth: row.depth + 1, carried: row.carried and agrees })
+      blocked = row.blocked or match group.method {
+        :rejection_first => row.effect == Effect.accept and others.has(:reject)
+        :acceptance_first => row.effect == Effect.reject and others.has(:accept)
+        :first_applicable => earlier.has(:accept) or earlier.has(:reject)
+        :exactly_one => others.has(:accept) or others.has(:reject)
+      }
+
+      found.push(Row { ..row, depth: row.depth + 1, carried: row.carried and agrees, blocked })
     }
   }
 
   found
+}
+
+fn Row.pending(self) -> List<(Int, Text, Effect)> {
+  effect = @effect else return []
+  if @verdict is :not_applicable or @carried or @blocked { return [] }
+  @duties.map(duty => (duty, @name, effect))
 }
 
 fn without_repeats(questions: [Question]) -> List<Question> {
@@ -148,6 +167,8 @@ fn expect_agreement(policy: Sample, facts: Facts) {
   expect decision.verdict == model[0].verdict
   expect decision.duties == model.filter(row => row.carried).flat_map(row => row.duties)
   expect decision.missing == without_repeats(model.flat_map(row => row.gaps))
+  expect decision.pending.map(entry => (entry.duty, entry.rule.value, entry.effect))
+    == model.flat_map(row => row.pending())
 
   expect decision.trace.size == model.size
   for at, step in decision.trace {
@@ -231,6 +252,23 @@ test "supplying the missing facts leaves nothing undetermined but a conflict" (
   expect late.missing == []
   expect late.verdict is not :undetermined(_) or late.trace.any(step => step.kind is :conflict)
   expect early.duties.all(duty => late.duties.has(duty))
+}
+
+test "a duty that's owed later was already owed, or pending with that verdict" (
+  policy: Sample,
+  facts: Facts,
+  learned: Facts,
+) {
+  var more = copy learned
+  for fact, holds in facts { more[fact] = holds }
+
+  early = policy.decide(facts)
+  late = policy.decide(more)
+  foreseen = early.duties
+    + early.pending.filter(entry => entry.effect.verdict() == late.verdict).map(entry => entry.duty)
+  for duty in late.duties {
+    expect late.duties.count(other => other == duty) <= foreseen.count(other => other == duty)
+  }
 }
 
 // The words for a verdict, worked out from the model's own account of it.

@@ -1,0 +1,104 @@
+// What a decision says is still open. A fact is a letter, and a duty is a word.
+
+import verdicts { Condition, Decision, Effect, Group, Method, Policy, Rule }
+
+type Sample = Policy<Text, Text>
+
+fn rule(name: Str, effect: Effect, take when: Condition<Text>, take duties: List<Text>) -> Sample {
+  :rule(Rule { name, effect, when, duties })
+}
+
+fn group(method: Method, take members: List<Sample>) -> Sample {
+  :group(Group { name: "group", method, members })
+}
+
+fn given(true_facts: Str, false_facts: Str = "") -> Map<Text, Bool> {
+  var facts = Map<Text, Bool>()
+  for fact in true_facts.words() { facts[fact] = true }
+  for fact in false_facts.words() { facts[fact] = false }
+  facts
+}
+
+fn pending(decision: Decision<Text, Text>) -> List<Text> {
+  decision.pending.map(entry => "{entry.duty}, {entry.rule}, {entry.effect}")
+}
+
+test "an accept says which duty one more fact would add" {
+  policy = group(:rejection_first, [
+    rule("signed", :accept, :fact("s"), ["record"]),
+    rule("export", :accept, :fact("x"), ["customs"]),
+    rule("trusted", :accept, :fact("t"), []),
+  ])
+  early = policy.decide(given("s"))
+  expect early.verdict == :accept and early.duties == ["record"] and early.missing == ["x", "t"]
+  expect pending(early) == ["customs, export, accept"]
+
+  late = policy.decide(given("s x"))
+  expect late.verdict == :accept and late.duties == ["record", "customs"] and late.missing == ["t"]
+  expect pending(late) == []
+}
+
+test "a reject blocks the accepts beside it, but another reject may still carry" {
+  policy = group(:rejection_first, [
+    rule("embargo", :reject, :fact("e"), ["legal"]),
+    rule("signed", :accept, :fact("s"), ["record"]),
+    group(:acceptance_first, [
+      rule("waiver", :accept, :fact("w"), ["log"]),
+      rule("fee", :reject, :always, ["bill"]),
+    ]),
+  ])
+  early = policy.decide(given("e"))
+  expect early.verdict == :reject and early.duties == ["legal"] and early.missing == ["s", "w"]
+  expect pending(early) == ["bill, fee, reject"]
+
+  late = policy.decide(given("e w"))
+  expect late.verdict == :reject and late.duties == ["legal"] and late.missing == ["s"]
+  expect pending(late) == []
+}
+
+test "a first-applicable group is open up to its first accept or reject" {
+  policy = group(:rejection_first, [
+    rule("open", :accept, :always, []),
+    group(:first_applicable, [
+      rule("urgent", :accept, :fact("u"), ["page"]),
+      rule("routine", :accept, :always, ["queue"]),
+      rule("late", :reject, :fact("z"), ["warn"]),
+    ]),
+  ])
+  decision = policy.decide(given(""))
+  expect decision.verdict == :accept and decision.duties == [] and decision.missing == ["u", "z"]
+  expect pending(decision) == ["page, urgent, accept", "queue, routine, accept"]
+}
+
+test "an undetermined verdict has the duties of both outcomes pending" {
+  policy = group(:rejection_first, [
+    rule("signed", :accept, :fact("s"), ["record"]),
+    rule("embargo", :reject, :fact("e"), ["legal"]),
+  ])
+  decision = policy.decide(given("s"))
+  expect decision.verdict == :undetermined(:might_do_either) and decision.duties == []
+  expect pending(decision) == ["record, signed, accept", "legal, embargo, reject"]
+}
+
+test "an exactly-one group is open until two members apply" {
+  policy = group(:exactly_one, [
+    rule("first", :accept, :fact("a"), ["one"]),
+    rule("second", :accept, :fact("b"), ["two"]),
+    rule("third", :reject, :fact("c"), ["three"]),
+  ])
+  early = policy.decide(given("a"))
+  expect early.verdict == :undetermined(:might_do_either)
+  expect pending(early) == ["one, first, accept"]
+
+  late = policy.decide(given("a b"))
+  expect late.verdict == :undetermined(:might_do_either) and late.missing == ["c"]
+  expect pending(late) == []
+}
+
+test "a pending duty is listed each time that a rule has it" {
+  twice = rule("twice", :reject, :fact("a"), ["log", "bill", "log"])
+  once: List<Text> = ["log, twice, reject", "bill, twice, reject", "log, twice, reject"]
+  expect pending(twice.decide(given(""))) == once
+  expect pending(group(each(Method.all), [twice, twice]).decide(given(""))) == once + once
+  expect pending(twice.decide(given("", "a"))) == []
+}
