@@ -108,6 +108,21 @@ pub table is_blocker(method: Method, member: Verdict, effect: Effect) -> Bool {
   _                                 | _                  | _       => false
 }
 
+// Says of each member whether settling it could change the group's verdict.
+pub fn swaying(method: Method, members: [Verdict]) -> List<Bool> {
+  claim result.size == members.size
+
+  is_open = combine(method, members) is :undetermined(_) and not is_conflict(method, members)
+  winner = if method is :first_applicable {
+    members.find_where(member => member.is_decisive())
+  } else {
+    none
+  }
+
+  end = winner else members.size
+  List.filled_by(members.size, at => is_open and at < end and members[at] is :undetermined(_))
+}
+
 fn rejection_first(members: [Verdict]) -> Verdict {
   if members.has(:reject) { return :reject }
   if members.has(:accept) and not members.any(member => member.might_reject()) { return :accept }

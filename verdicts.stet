@@ -9,7 +9,7 @@ must only panic explicitly
 
 part meaning, tracing, proofs/outcomes
 
-import ./combining { blocked, combine, combined, has_conflict, is_conflict, winners, wins }
+import ./combining { blocked, combine, combined, has_conflict, is_conflict, swaying, winners, wins }
 import ./conditions
 import ./steps
 
@@ -50,6 +50,9 @@ pub data Decision<Fact: Key + Copy + Owned, Duty: Copy + Owned> {
   trace: List<Step<Fact>>,
   // The duties that may still become owed as more facts are learned, in the policy's order.
   pending: List<PendingDuty<Duty>>,
+  // The missing facts that are worth finding, once each, in the order in which the rules that
+  // matter name them. If there are none, the verdict and the duties are final.
+  needed: List<Fact>,
 }
 
 pub data PendingDuty<Duty: Copy + Owned> {
@@ -108,9 +111,16 @@ pub fn Policy.decide(self, facts: Map<Fact, Bool>) -> Decision<Fact, Duty> {
   carried = outcome.verdict.is_decisive()
   collect_steps(outcome, 0, carried, edit trace, proof_only(self), proof_only(facts))
 
-  var pending = List<PendingDuty<Duty>>()
-  collect_open(outcome, Standing { carried }, edit pending)
-  Decision { verdict: outcome.verdict, duties, missing: missing.keys(), trace, pending }
+  var pending = List<PendingDuty<Duty>>(), needed = List<Fact>()
+  collect_open(outcome, Standing { carried }, edit pending, edit needed)
+  Decision {
+    verdict: outcome.verdict,
+    duties,
+    missing: missing.keys(),
+    trace,
+    pending,
+    needed: Set.of(needed).keys(),
+  }
 }
 
 // Returns the trace as text for a person to read, with a line for each step.
@@ -216,14 +226,17 @@ data Standing {
   rejects_blocked: Bool = false,
 }
 
-// Adds what's still open in an outcome: its pending duties.
+// Adds what's still open in an outcome: its pending duties, and the facts that are needed if it
+// matters, which may repeat.
 fn collect_open<Fact: Key + Copy + Owned, Duty: Copy + Owned>(
   outcome: Outcome<Fact, Duty>,
   standing: Standing,
   edit pending: List<PendingDuty<Duty>>,
+  edit needed: List<Fact>,
 ) {
   match outcome.source {
-    :rule(effect, own, _) => {
+    :rule(effect, own, lacking) => {
+      needed.extend(lacking)
       is_blocked = if effect is :accept {
         standing.accepts_blocked
       } else {
@@ -240,6 +253,7 @@ fn collect_open<Fact: Key + Copy + Owned, Duty: Copy + Owned>(
       won = winners(method, verdicts)
       accepts_blocked = blocked(method, verdicts, :accept)
       rejects_blocked = blocked(method, verdicts, :reject)
+      can_sway = swaying(method, verdicts)
       for at, member in members {
         inner = Standing {
           carried: standing.carried and won[at],
@@ -247,7 +261,11 @@ fn collect_open<Fact: Key + Copy + Owned, Duty: Copy + Owned>(
           rejects_blocked: standing.rejects_blocked or rejects_blocked[at],
         }
 
-        collect_open(member, inner, edit pending)
+        // Whether a member matters is only known once it has been searched for pending duties.
+        (pending_before, needed_before) = (pending.size, needed.size)
+        collect_open(member, inner, edit pending, edit needed)
+        matters = can_sway[at] or pending.size > pending_before
+        if not matters { needed.truncate(needed_before) }
       }
     }
   }

@@ -155,6 +155,31 @@ fn Row.pending(self) -> List<(Int, Text, Effect)> {
   @duties.map(duty => (duty, @name, effect))
 }
 
+// The facts that are needed by the rule or group in this row, which matters.
+fn needed_at(policy: Sample, model: [Row], start: Int) -> List<Question> {
+  :group(group) = policy else return model[start].gaps
+  top = model[start]
+  var needed = List<Question>(), at = start + 1, is_past_winner = false
+  for member in group.members {
+    end = at
+      + 1
+      + (model[at + 1..].find_where(row => row.depth <= top.depth + 1) else model.size - at - 1)
+    has_pending = model[at..end].any(row => not row.pending().is_empty())
+    both_undetermined = top.verdict is :undetermined(_) and model[at].verdict is :undetermined(_)
+    if has_pending or (both_undetermined and not top.clashes and not is_past_winner) {
+      needed.append(needed_at(member, model, at))
+    }
+
+    if group.method is :first_applicable and model[at].verdict is :accept | :reject {
+      is_past_winner = true
+    }
+
+    at = end
+  }
+
+  needed
+}
+
 fn without_repeats(questions: [Question]) -> List<Question> {
   var kept = List<Question>()
   for question in questions { kept.push_unique(question) }
@@ -169,6 +194,7 @@ fn expect_agreement(policy: Sample, facts: Facts) {
   expect decision.missing == without_repeats(model.flat_map(row => row.gaps))
   expect decision.pending.map(entry => (entry.duty, entry.rule.value, entry.effect))
     == model.flat_map(row => row.pending())
+  expect decision.needed == without_repeats(needed_at(policy, model, 0))
 
   expect decision.trace.size == model.size
   for at, step in decision.trace {
@@ -269,6 +295,21 @@ test "a duty that's owed later was already owed, or pending with that verdict" (
   for duty in late.duties {
     expect late.duties.count(other => other == duty) <= foreseen.count(other => other == duty)
   }
+}
+
+test "learning facts that aren't needed changes neither the verdict nor the duties" (
+  policy: Sample,
+  facts: Facts,
+  learned: Facts,
+) {
+  early = policy.decide(facts)
+  var more = copy facts
+  for fact, holds in learned {
+    if not facts.has(fact) and not early.needed.has(fact) { more[fact] = holds }
+  }
+
+  late = policy.decide(more)
+  expect late.verdict == early.verdict and late.duties == early.duties
 }
 
 // The words for a verdict, worked out from the model's own account of it.

@@ -32,10 +32,11 @@ test "an accept says which duty one more fact would add" {
   early = policy.decide(given("s"))
   expect early.verdict == :accept and early.duties == ["record"] and early.missing == ["x", "t"]
   expect pending(early) == ["customs, export, accept"]
+  expect early.needed == ["x"]
 
   late = policy.decide(given("s x"))
   expect late.verdict == :accept and late.duties == ["record", "customs"] and late.missing == ["t"]
-  expect pending(late) == []
+  expect pending(late) == [] and late.needed == []
 }
 
 test "a reject blocks the accepts beside it, but another reject may still carry" {
@@ -50,10 +51,11 @@ test "a reject blocks the accepts beside it, but another reject may still carry"
   early = policy.decide(given("e"))
   expect early.verdict == :reject and early.duties == ["legal"] and early.missing == ["s", "w"]
   expect pending(early) == ["bill, fee, reject"]
+  expect early.needed == ["w"]
 
   late = policy.decide(given("e w"))
   expect late.verdict == :reject and late.duties == ["legal"] and late.missing == ["s"]
-  expect pending(late) == []
+  expect pending(late) == [] and late.needed == []
 }
 
 test "a first-applicable group is open up to its first accept or reject" {
@@ -68,6 +70,7 @@ test "a first-applicable group is open up to its first accept or reject" {
   decision = policy.decide(given(""))
   expect decision.verdict == :accept and decision.duties == [] and decision.missing == ["u", "z"]
   expect pending(decision) == ["page, urgent, accept", "queue, routine, accept"]
+  expect decision.needed == ["u"]
 }
 
 test "an undetermined verdict has the duties of both outcomes pending" {
@@ -78,6 +81,7 @@ test "an undetermined verdict has the duties of both outcomes pending" {
   decision = policy.decide(given("s"))
   expect decision.verdict == :undetermined(:might_do_either) and decision.duties == []
   expect pending(decision) == ["record, signed, accept", "legal, embargo, reject"]
+  expect decision.needed == ["e"]
 }
 
 test "an exactly-one group is open until two members apply" {
@@ -89,10 +93,11 @@ test "an exactly-one group is open until two members apply" {
   early = policy.decide(given("a"))
   expect early.verdict == :undetermined(:might_do_either)
   expect pending(early) == ["one, first, accept"]
+  expect early.needed == ["b", "c"]
 
   late = policy.decide(given("a b"))
   expect late.verdict == :undetermined(:might_do_either) and late.missing == ["c"]
-  expect pending(late) == []
+  expect pending(late) == [] and late.needed == []
 }
 
 test "a pending duty is listed each time that a rule has it" {
@@ -101,4 +106,24 @@ test "a pending duty is listed each time that a rule has it" {
   expect pending(twice.decide(given(""))) == once
   expect pending(group(each(Method.all), [twice, twice]).decide(given(""))) == once + once
   expect pending(twice.decide(given("", "a"))) == []
+}
+
+test "needed facts are in the order of the rules that matter, and of the parts that are open" {
+  policy = group(:rejection_first, [
+    rule("open", :accept, :always, []),
+    rule("idle", :accept, :all_of([:fact("c"), :fact("b")]), []),
+    rule("owing", :accept, :any_of([:all_of([:fact("b"), :fact("no")]), :fact("a"), :fact("b")]), [
+      "log",
+    ]),
+    rule("again", :accept, :all_of([:fact("a"), :fact("c")]), ["log"]),
+  ])
+  decision = policy.decide(given("", "no"))
+  expect decision.missing == ["c", "b", "a"] and decision.needed == ["a", "b", "c"]
+}
+
+test "a duty can stay pending in a final decision, behind a conflict that no fact can settle" {
+  clash = group(:exactly_one, [rule("a", :accept, :always, []), rule("b", :accept, :always, [])])
+  decision =
+    group(:rejection_first, [clash, rule("open", :accept, :always, ["log"])]).decide(given(""))
+  expect pending(decision) == ["log, open, accept"] and decision.needed == []
 }
