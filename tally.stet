@@ -1,0 +1,49 @@
+// Keeps a group's verdict up to date as its members' change, without going through them again.
+
+import ./combining { Method, Verdict, combine, is_conflict }
+
+// How many of a group's members have each verdict. In a first-applicable group, those after the
+// first accept or reject have to be removed.
+pub type Tally { pub readonly method: Method, counts: [Int; 6] = [0; 6] }
+
+// The accept and the reject come last, as they do among the members of a first-applicable group.
+const kinds: [Verdict; 6] = [
+  :not_applicable,
+  :undetermined(:might_accept),
+  :undetermined(:might_reject),
+  :undetermined(:might_do_either),
+  :accept,
+  :reject,
+]
+
+type Slot = Int where 0 <= it < kinds.size
+
+table slot(verdict: Verdict) -> Slot {
+  :not_applicable                 => 0
+  :undetermined(:might_accept)    => 1
+  :undetermined(:might_reject)    => 2
+  :undetermined(:might_do_either) => 3
+  :accept                         => 4
+  :reject                         => 5
+}
+
+pub fn Tally.new(method: Method) -> Tally { Tally { method } }
+
+pub fn Tally.add(edit self, member: Verdict) { @counts[slot(member)] += 1 }
+
+pub fn Tally.remove(edit self, member: Verdict) { @counts[slot(member)] -= 1 }
+
+pub fn Tally.verdict(self) -> Verdict { combine(@method, @sample()) }
+
+pub fn Tally.is_conflict(self) -> Bool { is_conflict(@method, @sample()) }
+
+// A few members that stand for them all, since no method can tell two of a kind from more.
+fn Tally.sample(self) -> List<Verdict> {
+  var members = List<Verdict>()
+  for at, kind in kinds {
+    if @counts[at] >= 1 { members.push(kind) }
+    if @counts[at] >= 2 { members.push(kind) }
+  }
+
+  members
+}
