@@ -27,7 +27,12 @@ table slot(verdict: Verdict) -> Slot {
   :reject                         => 5
 }
 
-pub fn Tally.new(method: Method) -> Tally { Tally { method } }
+// A group of this many members, which all have the same verdict.
+pub fn Tally.filled(method: Method, size: Size, member: Verdict) -> Tally {
+  var tally = Tally { method }
+  tally.counts[slot(member)] = size
+  tally
+}
 
 pub fn Tally.add(edit self, member: Verdict) { @counts[slot(member)] += 1 }
 

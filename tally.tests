@@ -3,7 +3,7 @@ test "a tally gives the verdict of the members that are left in it" (
   members: List<Verdict>,
   removed: List<Verdict>,
 ) {
-  var tally = Tally.new(method)
+  var tally = Tally.filled(method, 0, :not_applicable)
   for member in removed + members { tally.add(member) }
   for member in removed { tally.remove(member) }
   if method is :first_applicable

@@ -9,6 +9,7 @@ must only panic explicitly
 
 part meaning, tracing, proofs/outcomes
 
+import ./agenda { Agenda }
 import ./combining { blocked, combine, combined, has_conflict, is_conflict, swaying, winners, wins }
 import ./conditions
 import ./steps
@@ -81,6 +82,28 @@ pub fn Policy.gather_facts<Fact: Key + Copy + Owned, Duty: Copy + Owned, E>(
     invariant every done, _ in facts { not _rest.has(done) }
 
     if look_up(fact) is some(holds) { facts[fact] = holds }
+  }
+
+  facts
+}
+
+// Makes the facts for `decide` from those that are `given`, by calling `look_up` on only the facts
+// that are needed. Each time, it asks about the first that it hasn't asked about, judged on all
+// that's known by then. `look_up` should return none for one that's unavailable, and if it fails,
+// so does this.
+pub fn Policy.gather_needed_facts<Fact: Key + Copy + Owned, Duty: Copy + Owned, E>(
+  self,
+  take given: Map<Fact, Bool>,
+  look_up: fn(Fact) -> Bool? fails E,
+) -> Map<Fact, Bool> fails E {
+  var agenda = Agenda.new(self), facts = given, asked = Set<Fact>()
+  for fact, holds in facts { agenda.learn(fact, holds) }
+  for position in 0..agenda.size() {
+    fact = agenda.needed_at(position) else continue
+    if asked.add(fact) and look_up(fact) is some(holds) {
+      facts[fact] = holds
+      agenda.learn(fact, holds)
+    }
   }
 
   facts

@@ -312,6 +312,38 @@ test "learning facts that aren't needed changes neither the verdict nor the duti
   expect late.verdict == early.verdict and late.duties == early.duties
 }
 
+// Gathers as the rule is worded, by working out what's needed again after each answer.
+fn expect_gathering_agrees(policy: Sample, given: Facts, answers: Facts) {
+  var known = copy given, expected = List<Question>()
+  while needed_at(policy, rows(policy, known), 0).first_where(fact => not expected.has(fact))
+      is some(fact) {
+    expected.push(fact)
+    if answers.get(fact) is some(holds) { known[fact] = holds }
+  }
+
+  var asked = List<Question>()
+  facts = policy.gather_needed_facts(given, fact => {
+    asked.push(fact)
+    answers.get(fact)
+  })
+
+  expect asked == expected and facts == known
+
+  var everything = policy.gather_facts(fact => answers.get(fact))
+  for fact, holds in given { everything[fact] = holds }
+  (thrifty, full) = (policy.decide(facts), policy.decide(everything))
+  expect thrifty.verdict == full.verdict and thrifty.duties == full.duties
+}
+
+test "gathering what's needed agrees with the model, and with looking up everything" (
+  policy: Sample,
+  given: Facts,
+  answers: Facts,
+) {
+  expect_gathering_agrees(policy, given, answers)
+  expect_gathering_agrees(policy, Map(), answers)
+}
+
 // The words for a verdict, worked out from the model's own account of it.
 fn words(verdict: Verdict) -> Text {
   said = options(verdict).filter(option => option is not :nothing).map(option => option.name)

@@ -1,4 +1,5 @@
-// What a decision says is still open. A fact is a letter, and a duty is a word.
+// What a decision says is still open, and gathering only that. A fact is a letter, and a duty is a
+// word.
 
 import verdicts { Condition, Decision, Effect, Group, Method, Policy, Rule }
 
@@ -126,4 +127,80 @@ test "a duty can stay pending in a final decision, behind a conflict that no fac
   decision =
     group(:rejection_first, [clash, rule("open", :accept, :always, ["log"])]).decide(given(""))
   expect pending(decision) == ["log, open, accept"] and decision.needed == []
+}
+
+fn claims_policy() -> Sample {
+  group(:rejection_first, [
+    rule("both", :reject, :all_of([:fact("a"), :fact("b")]), []),
+    rule("claim", :reject, :fact("c"), ["legal"]),
+    rule("signed", :accept, :fact("d"), ["record"]),
+    rule("expired", :reject, :fact("e"), []),
+  ])
+}
+
+// Returns the facts that were asked about, and what was gathered.
+fn gathered(
+  policy: Sample,
+  facts: Map<Text, Bool>,
+  answers: Map<Text, Bool>,
+) -> (Text, Map<Text, Bool>) {
+  var asked = List<Text>()
+  found = policy.gather_needed_facts(facts, fact => {
+    asked.push(fact)
+    answers.get(fact)
+  })
+
+  (asked.join(" "), found)
+}
+
+test "gathering stops once nothing is needed" {
+  (asked, facts) = gathered(claims_policy(), given(""), given("b c d e", "a"))
+  expect asked == "a c" and facts == given("c", "a")
+
+  decision = claims_policy().decide(facts)
+  expect decision.verdict == :reject and decision.duties == ["legal"]
+  expect decision.missing == ["d", "e"] and pending(decision) == [] and decision.needed == []
+}
+
+test "gathering goes on past a fact that's unavailable" {
+  (asked, facts) = gathered(claims_policy(), given(""), given("b d", "c e"))
+  expect asked == "a b c d e" and facts == given("b d", "c e")
+
+  decision = claims_policy().decide(facts)
+  expect decision.verdict == :undetermined(:might_do_either)
+  expect pending(decision) == ["record, signed, accept"] and decision.needed == ["a"]
+}
+
+test "gathering starts from the facts that I have" {
+  (asked, facts) = gathered(claims_policy(), given("e"), given("", "c"))
+  expect asked == "c" and facts == given("e", "c")
+
+  decision = claims_policy().decide(facts)
+  expect decision.verdict == :reject and decision.duties == []
+}
+
+test "gathering keeps a fact of mine that the policy doesn't mention" {
+  expect gathered(claims_policy(), given("c z"), given("", "c z")) == ("", given("c z"))
+}
+
+data Outage { fact: Text }
+
+test "gathering fails with the lookup, and asks no more" {
+  var asked = List<Text>()
+  expect claims_policy().gather_needed_facts(given(""), fact => {
+    asked.push(fact)
+    if fact == "b" { fail Outage { fact } }
+    true
+  }) fails Outage { fact: "b" }
+
+  expect asked == ["a", "b"]
+}
+
+test "an answer that settles a later rule spares the lookups before it" {
+  policy = group(:rejection_first, [
+    rule("both", :accept, :all_of([:fact("a"), :fact("b")]), ["record"]),
+    rule("signed", :accept, :fact("c"), ["record"]),
+    rule("embargo", :reject, :fact("a"), []),
+  ])
+  expect gathered(policy, given(""), given("a b c")).0 == "a"
 }

@@ -1,0 +1,270 @@
+// Keeps track of which facts are needed as answers come in, so that gathering doesn't have to
+// decide again after each one.
+//
+// Learning a fact can only narrow a verdict, block a rule or make something stop mattering. So each
+// node changes just a few times, and the work for all the answers together is linear. It also means
+// that the first needed fact only ever moves forward through the policy.
+
+import ./combining { Effect, Method, Verdict, is_blocker }
+import ./conditions { Condition }
+import ./tally { Tally }
+import ./verdicts { Policy }
+
+pub type Agenda<Fact: Key + Copy + Owned> {
+  // The groups, the rules and the parts of their conditions, in order. Each is followed by those
+  // that are inside it.
+  nodes: List<Node<Fact>> = [],
+  // The nodes that test each fact.
+  tests: Map<Fact, List<Id>> = Map(),
+}
+
+type Id = Int
+type Distance = Int where 1 <= it <= 1 << 56
+
+type Node<Fact> {
+  role: Role<Fact>,
+  // How far back its parent is, and how far ahead the first node that isn't inside it.
+  to_parent: Distance,
+  to_end: Distance = 1,
+  // Every node starts with the widest doubt, and is narrowed from there.
+  verdict: Verdict = unknown,
+  // Whether its parent's verdict still depends on it.
+  can_sway: Bool = true,
+  // How many of its members have a duty that isn't ruled out. A rule with such a duty has 1. Unlike
+  // a pending duty, it may have carried, but then nothing on its way to the top is undetermined.
+  owing: Size = 0,
+  // A node that has a mark shares it with all that's inside it.
+  marks: Marks = Marks {},
+}
+
+// A part of a condition accepts if it holds, and rejects if it doesn't. That makes an `:all_of` a
+// rejection-first group, and an `:any_of` an acceptance-first one.
+type Role<Fact> = group(Tally) | rule(Effect) | test(Test<Fact>)
+data Test<Fact> { fact: Fact, is_negated: Bool }
+
+type Mark = irrelevant | blocked(Effect)
+
+type Marks {
+  is_irrelevant: Bool = false,
+  accepts_blocked: Bool = false,
+  rejects_blocked: Bool = false,
+}
+
+const unknown: Verdict = :undetermined(:might_do_either)
+
+// Starts with no fact known.
+pub fn Agenda.new<Fact: Key + Copy + Owned, Duty: Copy + Owned>(
+  policy: Policy<Fact, Duty>,
+) -> Agenda<Fact> {
+  var agenda = Agenda<Fact> {}
+  _ = agenda.add_policy(policy, -1)
+  for id in 0..agenda.size() { agenda.update(id, agenda.current_verdict(id)) }
+  agenda
+}
+
+pub fn Agenda.size(self) -> Size { @nodes.size }
+
+// Returns the fact that's named at this position, if a rule that matters is waiting for it there.
+pub fn Agenda.needed_at(self, position: Int) -> Fact? {
+  node = @node(position)
+  :test(test) = node.role else return none
+  if node.verdict == unknown and not node.marks.is_irrelevant { test.fact } else { none }
+}
+
+pub fn Agenda.learn(edit self, fact: Fact, holds: Bool) {
+  ids = @tests.swap_remove(fact) else return
+  for id in ids {
+    :test(test) = @node(id).role else panic("only tests are listed under a fact")
+    @update(id, if holds != test.is_negated { :accept } else { :reject })
+  }
+}
+
+// Returns whether the policy has any duties.
+fn Agenda.add_policy<Fact: Key + Copy + Owned, Duty: Copy + Owned>(
+  edit self,
+  policy: Policy<Fact, Duty>,
+  parent: Id,
+) -> Bool {
+  id = @nodes.size
+  var owing: Size = 0
+  match policy {
+    :rule(rule) => {
+      @start(:rule(rule.effect), parent)
+      @add_condition(rule.when, id, is_negated: false)
+      if not rule.duties.is_empty() { owing = 1 }
+    }
+    :group(group) => {
+      @start(:group(Tally.filled(group.method, group.members.size, unknown)), parent)
+      for member in group.members {
+        if @add_policy(member, id) { owing += 1 }
+      }
+    }
+  }
+
+  @finish(id)
+  @node(id).owing = owing
+  owing > 0
+}
+
+// A negation is moved down to the tests, which swaps each `:all_of` and `:any_of` on the way.
+fn Agenda.add_condition(edit self, condition: Condition<Fact>, parent: Id, is_negated: Bool) {
+  id = @nodes.size
+  match condition {
+    :always => @start(:group(junction(0, needs_all: not is_negated)), parent)
+    :fact(fact) => {
+      @start(:test(Test { fact, is_negated }), parent)
+      @tests.get_or_insert(fact, []).push(id)
+    }
+    :negated(inner) => @add_condition(inner, parent, not is_negated)
+    :all_of(parts) | :any_of(parts) => {
+      @start(
+        :group(junction(parts.size, needs_all: (condition is :all_of(_)) != is_negated)),
+        parent,
+      )
+      for part in parts { @add_condition(part, id, is_negated) }
+      @finish(id)
+    }
+  }
+}
+
+// The tally for parts of a condition. It has one more member, which gives the answer for no parts.
+fn junction(parts: Size, needs_all: Bool) -> Tally {
+  var tally =
+    Tally.filled(if needs_all { :rejection_first } else { :acceptance_first }, parts, unknown)
+  tally.add(if needs_all { :accept } else { :reject })
+  tally
+}
+
+fn Agenda.start(edit self, take role: Role<Fact>, parent: Id) {
+  to_parent = Distance.of(@nodes.size - parent) else panic("a parent comes before its members")
+  @nodes.push(Node { role, to_parent })
+}
+
+fn Agenda.finish(edit self, id: Id) {
+  to_end = Distance.of(@nodes.size - id) else panic("a node is started before it's finished")
+  @node(id).to_end = to_end
+}
+
+// Gives a node its new verdict, and passes the change up as far as it goes.
+fn Agenda.update(edit self, start: Id, start_verdict: Verdict) {
+  var id = start, verdict = start_verdict
+  while verdict != @node(id).verdict {
+    before = replace(edit @node(id).verdict, verdict)
+    if verdict is :not_applicable and @node(id).role is :rule(_) { @rule_out_duties(id) }
+    if verdict is not :undetermined(_) { @close(id) }
+    if not @node(id).can_sway { return }
+
+    parent = @parent(id) else return
+    if @node(parent).role is :group(_) { @recount(parent, id, before) }
+    id = parent
+    verdict = @current_verdict(parent)
+  }
+}
+
+// A node's verdict, going by what's inside it.
+fn Agenda.current_verdict(self, id: Id) -> Verdict {
+  match @node(id).role {
+    :group(tally) => tally.verdict()
+    :rule(effect) => match @node(id + 1).verdict {
+      :accept => effect.verdict()
+      :reject => :not_applicable
+      else => :undetermined(effect.doubt())
+    }
+    :test(_) => @node(id).verdict
+  }
+}
+
+// Tells a group that one of its members has a new verdict.
+fn Agenda.recount(edit self, group: Id, member: Id, before: Verdict) {
+  verdict = @node(member).verdict
+  @tally(group).remove(before)
+  @tally(group).add(verdict)
+
+  // A blocker settles its group or leaves out the later members, or at worst the second one makes
+  // a conflict. So no member is gone through more than twice.
+  method = @tally(group).method
+  effects = Effect.all.filter(effect => is_blocker(method, verdict, effect))
+  if effects.is_empty() { return }
+
+  first = if method is :first_applicable { @end(member) } else { group + 1 }
+  for other in @swaying_members(group, first) {
+    if other == member { continue }
+    for effect in effects { @mark(other, :blocked(effect)) }
+    if method is :first_applicable {
+      @tally(group).remove(@node(other).verdict)
+      @release(other)
+    }
+  }
+
+  if @tally(group).is_conflict() { @close(group) }
+}
+
+// Notes that no fact can change this node's verdict.
+fn Agenda.close(edit self, id: Id) {
+  for member in @swaying_members(id, id + 1) { @release(member) }
+}
+
+// A member that can't sway its group matters only for as long as it has a duty.
+fn Agenda.release(edit self, member: Id) {
+  @node(member).can_sway = false
+  if @node(member).owing == 0 { @mark(member, :irrelevant) }
+}
+
+// Notes that a rule's duties will never be owed.
+fn Agenda.rule_out_duties(edit self, rule: Id) {
+  var id = rule
+  while @node(id).owing > 0 {
+    @node(id).owing -= 1
+    if @node(id).owing > 0 { return }
+    if not @node(id).can_sway { @mark(id, :irrelevant) }
+    id = @parent(id) else return
+  }
+}
+
+// Marks a node and all that's inside it, skipping the parts that already have this mark.
+fn Agenda.mark(edit self, top: Id, mark: Mark) {
+  end = @end(top)
+  var id = top
+  while id < end {
+    if not @node(id).marks.add(mark) {
+      id = @end(id)
+      continue
+    }
+
+    if @node(id).role is :rule(effect) and mark == :blocked(effect) { @rule_out_duties(id) }
+    id += 1
+  }
+}
+
+// Returns whether the mark is new.
+fn Marks.add(edit self, mark: Mark) -> Bool {
+  not match mark {
+    :irrelevant => replace(edit @is_irrelevant, true)
+    :blocked(:accept) => replace(edit @accepts_blocked, true)
+    :blocked(:reject) => replace(edit @rejects_blocked, true)
+  }
+}
+
+// The members, from `first` on, that can still sway a node. None of the others comes before them.
+fn Agenda.swaying_members(self, id: Id, first: Id) -> List<Id> {
+  var members = List<Id>(), member = first
+  while member < @end(id) and @node(member).can_sway {
+    members.push(member)
+    member = @end(member)
+  }
+
+  members
+}
+
+fn Agenda.parent(self, id: Id) -> Id? { Size.of(id - @node(id).to_parent) }
+
+fn Agenda.end(self, id: Id) -> Id { id + @node(id).to_end }
+
+fn Agenda.node(self, id: Id) -> edit Node<Fact> {
+  @nodes.get(id) else panic("an id is the position of a node")
+}
+
+fn Agenda.tally(self, group: Id) -> edit Tally {
+  edit node = @node(group)
+  if edit node.role is :group(tally) { tally } else { panic("only a group is asked for its tally") }
+}
