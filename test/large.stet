@@ -17,6 +17,8 @@ fn check_wide(count: Size) {
   if decision.duties != List.filled_by(count / 2, at => 2 * at) { panic("wrong duties") }
   if decision.missing != List.filled_by(count / 2, at => 2 * at + 1) { panic("wrong facts") }
   if decision.explain().lines().size != count + 1 { panic("wrong trace") }
+  if decision.pending.map(entry => entry.duty) != decision.missing { panic("wrong pending duties") }
+  if decision.needed != decision.missing { panic("wrong needed facts") }
 }
 
 fn check_deep(levels: Size) {
@@ -42,8 +44,42 @@ fn check_deep_condition(levels: Size) {
   if decision.missing != List.filled_by(levels, fact => fact) { panic("wrong facts") }
 }
 
+// Only the last fact is true, so every one has to be asked about, in order.
+fn check_gathering(policy: Sample, count: Size) {
+  var asked = 0
+  facts = policy.gather_needed_facts(Map(), fact => {
+    if fact != asked { panic("wrong question") }
+    asked += 1
+    asked == count
+  })
+
+  decision = policy.decide(facts)
+  if asked != count or decision.verdict is not :accept { panic("wrong decision") }
+  if not decision.pending.is_empty() or not decision.needed.is_empty() { panic("not final") }
+}
+
+fn check_wide_gathering(count: Size) {
+  members = List.filled_by(count, number => rule(number))
+  check_gathering(:group(Group { name: "wide", method: :acceptance_first, members }), count)
+}
+
+// Each level has a rule of its own, or a part of a condition.
+fn check_deep_gathering(levels: Size) {
+  var policy = rule(0), when = Condition<Int>.fact(0)
+  for level in 1..levels {
+    policy =
+      :group(Group { name: "deep", method: Method.all[level % 4], members: [policy, rule(level)] })
+    when = :any_of([when, :fact(level)])
+  }
+
+  check_gathering(policy, levels)
+  check_gathering(:rule(Rule { name: "deep", effect: :accept, when }), levels)
+}
+
 fn main() {
   check_wide(1_000_000)
   check_deep(100_000)
   check_deep_condition(100_000)
+  check_wide_gathering(1_000_000)
+  check_deep_gathering(100_000)
 }

@@ -122,6 +122,40 @@ test "the work is in proportion to the policy, whatever its shape and its facts"
   }
 }
 
+// Gathering keeps more for each part of the policy than deciding does.
+const gathering_allowance = tasks.Limits { cpu: :total(levels * 15us) }
+
+test "gathering what's needed is in proportion to the policy, whatever its shape and its facts" (
+  shape: Shape,
+  layers: Layers,
+) {
+  set_time_limit(120s)
+  policy = grown(shape, layers)
+  facts = tasks.isolated(limits: gathering_allowance, () => {
+    policy.gather_needed_facts(Map(), fact => look_up(layers, fact))
+  })
+
+  expect policy.decide(facts).needed.all(fact => look_up(layers, fact) is none)
+}
+
+// In one of these orders, each fact gives a first-applicable group a new first accept.
+test "gathering is in proportion when every answer changes the group" {
+  layer = Layer {
+    join: :all_of,
+    method: each(Method.all),
+    effect: :accept,
+    answer: :holds,
+    is_ahead: true,
+  }
+
+  policy = grown(each(Shape.wide_group, Shape.deep_group), [layer])
+  order = List.filled_by(levels, fact => (fact, true))
+  given = Map.of_pairs(if each(false, true) { order.reversed() } else { order })
+  facts =
+    tasks.isolated(limits: gathering_allowance, () => policy.gather_needed_facts(given, _ => none))
+  expect facts == given
+}
+
 test "the text is in proportion to the policy, and so is the work of making it" (
   shape: Shape,
   layers: Layers,

@@ -204,3 +204,20 @@ test "an answer that settles a later rule spares the lookups before it" {
   ])
   expect gathered(policy, given(""), given("a b c")).0 == "a"
 }
+
+test "100,000 rules that each need a fact of their own are gathered only up to the first accept" {
+  set_time_limit(120s)
+  members = List.filled_by(100_000, at => rule("rule", :accept, :fact("{at}"), []))
+  policy = group(:acceptance_first, members)
+  first_true = each(0, 99_999)
+  var asked = 0
+  facts = policy.gather_needed_facts(given(""), fact => {
+    expect fact == "{asked}"
+    asked += 1
+    asked > first_true
+  })
+
+  expect asked == first_true + 1
+  decision = policy.decide(facts)
+  expect decision.verdict == :accept and pending(decision) == [] and decision.needed == []
+}
