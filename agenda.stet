@@ -18,12 +18,13 @@ pub type Agenda<Fact: Key + Copy + Owned> {
   tests: Map<Fact, List<Id>> = Map(),
 }
 
-type Id = Int
+type Id = Size
 type Distance = Int where 1 <= it <= 1 << 56
 
 type Node<Fact> {
   role: Role<Fact>,
-  // How far back its parent is, and how far ahead the first node that isn't inside it.
+  // How far back its parent is, and how far ahead the first node that isn't inside it. The top's
+  // parent is just before the list.
   to_parent: Distance,
   to_end: Distance = 1,
   // Every node starts with the widest doubt, and is narrowed from there.
@@ -33,22 +34,16 @@ type Node<Fact> {
   // How many of its members have a duty that isn't ruled out. A rule with such a duty has 1. Unlike
   // a pending duty, it may have carried, but then nothing on its way to the top is undetermined.
   owing: Size = 0,
-  // A node that has a mark shares it with all that's inside it.
-  marks: Marks = Marks {},
+  // When one of these changes, it does for all that's inside the node too.
+  matters: Bool = true,
+  accepts_blocked: Bool = false,
+  rejects_blocked: Bool = false,
 }
 
 // A part of a condition accepts if it holds, and rejects if it doesn't. That makes an `:all_of` a
 // rejection-first group, and an `:any_of` an acceptance-first one.
 type Role<Fact> = group(Tally) | rule(Effect) | test(Test<Fact>)
 data Test<Fact> { fact: Fact, is_negated: Bool }
-
-type Mark = irrelevant | blocked(Effect)
-
-type Marks {
-  is_irrelevant: Bool = false,
-  accepts_blocked: Bool = false,
-  rejects_blocked: Bool = false,
-}
 
 const unknown: Verdict = :undetermined(:might_do_either)
 
@@ -57,7 +52,7 @@ pub fn Agenda.new<Fact: Key + Copy + Owned, Duty: Copy + Owned>(
   policy: Policy<Fact, Duty>,
 ) -> Agenda<Fact> {
   var agenda = Agenda<Fact> {}
-  _ = agenda.add_policy(policy, -1)
+  _ = agenda.add_policy(policy, none)
   for id in 0..agenda.size() { agenda.update(id, agenda.current_verdict(id)) }
   agenda
 }
@@ -65,10 +60,10 @@ pub fn Agenda.new<Fact: Key + Copy + Owned, Duty: Copy + Owned>(
 pub fn Agenda.size(self) -> Size { @nodes.size }
 
 // Returns the fact that's named at this position, if a rule that matters is waiting for it there.
-pub fn Agenda.needed_at(self, position: Int) -> Fact? {
+pub fn Agenda.needed_at(self, position: Size) -> Fact? {
   node = @node(position)
   :test(test) = node.role else return none
-  if node.verdict == unknown and not node.marks.is_irrelevant { test.fact } else { none }
+  if node.verdict == unknown and node.matters { test.fact } else { none }
 }
 
 pub fn Agenda.learn(edit self, fact: Fact, holds: Bool) {
@@ -83,7 +78,7 @@ pub fn Agenda.learn(edit self, fact: Fact, holds: Bool) {
 fn Agenda.add_policy<Fact: Key + Copy + Owned, Duty: Copy + Owned>(
   edit self,
   policy: Policy<Fact, Duty>,
-  parent: Id,
+  parent: Id?,
 ) -> Bool {
   id = @nodes.size
   var owing: Size = 0
@@ -135,8 +130,9 @@ fn junction(parts: Size, needs_all: Bool) -> Tally {
   tally
 }
 
-fn Agenda.start(edit self, take role: Role<Fact>, parent: Id) {
-  to_parent = Distance.of(@nodes.size - parent) else panic("a parent comes before its members")
+fn Agenda.start(edit self, take role: Role<Fact>, parent: Id?) {
+  to_parent =
+    Distance.of(@nodes.size - (parent else -1)) else panic("a parent comes before its members")
   @nodes.push(Node { role, to_parent })
 }
 
@@ -186,10 +182,12 @@ fn Agenda.recount(edit self, group: Id, member: Id, before: Verdict) {
   effects = Effect.all.filter(effect => is_blocker(method, verdict, effect))
   if effects.is_empty() { return }
 
-  first = if method is :first_applicable { @end(member) } else { group + 1 }
-  for other in @swaying_members(group, first) {
+  for other in @swaying_members(
+    group,
+    after: if method is :first_applicable { member } else { none },
+  ) {
     if other == member { continue }
-    for effect in effects { @mark(other, :blocked(effect)) }
+    for effect in effects { @block(other, effect) }
     if method is :first_applicable {
       @tally(group).remove(@node(other).verdict)
       @release(other)
@@ -201,13 +199,13 @@ fn Agenda.recount(edit self, group: Id, member: Id, before: Verdict) {
 
 // Notes that no fact can change this node's verdict.
 fn Agenda.close(edit self, id: Id) {
-  for member in @swaying_members(id, id + 1) { @release(member) }
+  for member in @swaying_members(id) { @release(member) }
 }
 
 // A member that can't sway its group matters only for as long as it has a duty.
 fn Agenda.release(edit self, member: Id) {
   @node(member).can_sway = false
-  if @node(member).owing == 0 { @mark(member, :irrelevant) }
+  if @node(member).owing == 0 { @dismiss(member) }
 }
 
 // Notes that a rule's duties will never be owed.
@@ -216,39 +214,45 @@ fn Agenda.rule_out_duties(edit self, rule: Id) {
   while @node(id).owing > 0 {
     @node(id).owing -= 1
     if @node(id).owing > 0 { return }
-    if not @node(id).can_sway { @mark(id, :irrelevant) }
+    if not @node(id).can_sway { @dismiss(id) }
     id = @parent(id) else return
   }
 }
 
-// Marks a node and all that's inside it, skipping the parts that already have this mark.
-fn Agenda.mark(edit self, top: Id, mark: Mark) {
-  end = @end(top)
-  var id = top
+// Blocks the rules with this effect in a member, skipping the parts where they already are.
+fn Agenda.block(edit self, member: Id, effect: Effect) {
+  end = @end(member)
+  var id = member
   while id < end {
-    if not @node(id).marks.add(mark) {
+    edit node = @node(id)
+    edit is_blocked = if effect is :accept { node.accepts_blocked } else { node.rejects_blocked }
+    if is_blocked {
       id = @end(id)
       continue
     }
 
-    if @node(id).role is :rule(effect) and mark == :blocked(effect) { @rule_out_duties(id) }
+    is_blocked = true
+    if node.role is :rule(own) and own == effect { @rule_out_duties(id) }
     id += 1
   }
 }
 
-// Returns whether the mark is new.
-fn Marks.add(edit self, mark: Mark) -> Bool {
-  not match mark {
-    :irrelevant => replace(edit @is_irrelevant, true)
-    :blocked(:accept) => replace(edit @accepts_blocked, true)
-    :blocked(:reject) => replace(edit @rejects_blocked, true)
+// Notes that nothing in a member matters, skipping the parts where that's already known.
+fn Agenda.dismiss(edit self, member: Id) {
+  end = @end(member)
+  var id = member
+  while id < end {
+    mattered = replace(edit @node(id).matters, false)
+    id = if mattered { id + 1 } else { @end(id) }
   }
 }
 
-// The members, from `first` on, that can still sway a node. None of the others comes before them.
-fn Agenda.swaying_members(self, id: Id, first: Id) -> List<Id> {
-  var members = List<Id>(), member = first
-  while member < @end(id) and @node(member).can_sway {
+// The members that can still sway a node, or just those after one of them. The other members always
+// come last.
+fn Agenda.swaying_members(self, id: Id, after: Id? = none) -> List<Id> {
+  end = @end(id)
+  var members = List<Id>(), member = if after is some(last) { @end(last) } else { id + 1 }
+  while member < end and @node(member).can_sway {
     members.push(member)
     member = @end(member)
   }
@@ -258,7 +262,9 @@ fn Agenda.swaying_members(self, id: Id, first: Id) -> List<Id> {
 
 fn Agenda.parent(self, id: Id) -> Id? { Size.of(id - @node(id).to_parent) }
 
-fn Agenda.end(self, id: Id) -> Id { id + @node(id).to_end }
+fn Agenda.end(self, id: Id) -> Id {
+  Id.of(id + @node(id).to_end) else panic("a node ends within the list")
+}
 
 fn Agenda.node(self, id: Id) -> edit Node<Fact> {
   @nodes.get(id) else panic("an id is the position of a node")
