@@ -93,6 +93,7 @@ pub fn is_conflict(method: Method, members: [Verdict]) -> Bool {
 // ever carrying.
 pub fn blocked(method: Method, members: [Verdict], effect: Effect) -> List<Bool> {
   claim result.size == members.size
+  claim every at in 0..members.size { result[at] == blocks(method, members, at, effect) }
 
   first = members.find_where(member => is_blocker(method, member, effect)) else members.size
   last = members.find_last_where(member => is_blocker(method, member, effect)) else -1
@@ -111,6 +112,7 @@ pub table is_blocker(method: Method, member: Verdict, effect: Effect) -> Bool {
 // Says of each member whether settling it could change the group's verdict.
 pub fn swaying(method: Method, members: [Verdict]) -> List<Bool> {
   claim result.size == members.size
+  claim every at in 0..members.size { result[at] == sways(method, members, at) }
 
   is_open = combine(method, members) is :undetermined(_) and not is_conflict(method, members)
   winner = if method is :first_applicable {
@@ -231,4 +233,26 @@ pub spec fn has_conflict(method: Method, members: [Verdict]) -> Bool {
     members[second] is :accept | :reject
       and any first in 0..second { members[first] is :accept | :reject }
   }
+}
+
+// Whether a group blocks the rules with this effect that are in the member at this position.
+pub spec fn blocks(method: Method, members: [Verdict], at: Int, effect: Effect) -> Bool {
+  any other in 0..members.size {
+    other != at and match method {
+      :rejection_first => effect is :accept and members[other] is :reject
+      :acceptance_first => effect is :reject and members[other] is :accept
+      :first_applicable => other < at and members[other] is :accept | :reject
+      :exactly_one => members[other] is :accept | :reject
+    }
+  }
+}
+
+// Whether a member and its group are both undetermined, and that counts.
+pub spec fn sways(method: Method, members: [Verdict], at: Int) -> Bool {
+  0 <= at < members.size
+    and members[at] is :undetermined(_)
+    and combined(method, members) is :undetermined(_)
+    and not has_conflict(method, members)
+    and (method is not :first_applicable
+      or every earlier in 0..at { members[earlier] is not (:accept | :reject) })
 }

@@ -7,10 +7,12 @@ pub module
 
 must only panic explicitly
 
-part meaning, tracing, proofs/outcomes
+part meaning, tracing, open, proofs/outcomes
 
 import ./agenda { Agenda }
-import ./combining { blocked, combine, combined, has_conflict, is_conflict, swaying, winners, wins }
+import ./combining {
+  blocked, blocks, combine, combined, has_conflict, is_conflict, swaying, sways, winners, wins,
+}
 import ./conditions
 import ./steps
 
@@ -126,6 +128,13 @@ pub fn Policy.decide(self, facts: Map<Fact, Bool>) -> Decision<Fact, Duty> {
   // The trace has a true step for every rule and group, in order, and nothing else.
   claim describes_all(result.trace, outline(self, facts), facts)
 
+  claim identical(result.pending, pending_of(self, facts, top_standing(self, facts)))
+  claim every fact: Fact {
+    result.needed.has(fact) == needs(self, facts, top_standing(self, facts), fact)
+  }
+
+  claim result.needed.all_distinct(fact => fact)
+
   var missing = Set<Fact>()
   outcome = judge(self, facts, edit missing)
 
@@ -135,7 +144,14 @@ pub fn Policy.decide(self, facts: Map<Fact, Bool>) -> Decision<Fact, Duty> {
   collect_steps(outcome, 0, carried, edit trace, proof_only(self), proof_only(facts))
 
   var pending = List<PendingDuty<Duty>>(), needed = List<Fact>()
-  collect_open(outcome, Standing { carried }, edit pending, edit needed)
+  collect_open(
+    outcome,
+    Standing { carried },
+    edit pending,
+    edit needed,
+    proof_only(self),
+    proof_only(facts),
+  )
   Decision {
     verdict: outcome.verdict,
     duties,
@@ -241,7 +257,7 @@ fn collect_duties<Fact, Duty: Copy + Owned>(outcome: Outcome<Fact, Duty>, edit d
 }
 
 // What the groups above a rule or a group have made of it.
-data Standing {
+internal data Standing {
   // Whether its accept or reject carried all the way to the top.
   carried: Bool,
   // Whether one of them blocks the rules in it that accept, or those that reject.
@@ -256,7 +272,17 @@ fn collect_open<Fact: Key + Copy + Owned, Duty: Copy + Owned>(
   standing: Standing,
   edit pending: List<PendingDuty<Duty>>,
   edit needed: List<Fact>,
+  policy: ProofOnly<Policy<Fact, Duty>>,
+  facts: ProofOnly<Map<Fact, Bool>>,
 ) {
+  proved require mirrors(outcome, policy, facts)
+
+  claim identical(pending, old pending + pending_of(policy, facts, standing))
+  claim (old needed).size <= needed.size and identical(needed[..(old needed).size], old needed)
+  claim every fact: Fact {
+    needed.has(fact) == ((old needed).has(fact) or needs(policy, facts, standing, fact))
+  }
+
   match outcome.source {
     :rule(effect, own, lacking) => {
       needed.extend(lacking)
@@ -277,7 +303,29 @@ fn collect_open<Fact: Key + Copy + Owned, Duty: Copy + Owned>(
       accepts_blocked = blocked(method, verdicts, :accept)
       rejects_blocked = blocked(method, verdicts, :reject)
       can_sway = swaying(method, verdicts)
+
+      spec parts = members_of(policy)
+      prove verdicts == parts.map(member => verdict_of(member, facts))
       for at, member in members {
+        invariant identical(
+          pending,
+          old pending + pending_of_first(at, method, parts, facts, standing),
+        )
+        invariant (old needed).size <= needed.size
+          and identical(needed[..(old needed).size], old needed)
+        invariant every fact: Fact {
+          needed.has(fact)
+            == ((old needed).has(fact) or any done in 0..at {
+              member_matters(method, parts, facts, standing, done)
+                and needs(
+                  parts[done],
+                  facts,
+                  member_standing(standing, method, verdicts, done),
+                  fact,
+                )
+            })
+        }
+
         inner = Standing {
           carried: standing.carried and won[at],
           accepts_blocked: standing.accepts_blocked or accepts_blocked[at],
@@ -286,8 +334,10 @@ fn collect_open<Fact: Key + Copy + Owned, Duty: Copy + Owned>(
 
         // Whether a member matters is only known once it has been searched for pending duties.
         (pending_before, needed_before) = (pending.size, needed.size)
-        collect_open(member, inner, edit pending, edit needed)
+        prove inner == member_standing(standing, method, verdicts, at)
+        collect_open(member, inner, edit pending, edit needed, proof_only(parts[at]), facts)
         matters = can_sway[at] or pending.size > pending_before
+        prove matters == member_matters(method, parts, facts, standing, at)
         if not matters { needed.truncate(needed_before) }
       }
     }

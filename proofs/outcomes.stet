@@ -46,7 +46,8 @@ proof fn same_duties<Fact: Key + Copy + Owned, Duty: Copy + Owned>(
   if count > 0 { same_duties(count - 1, method, outcomes, members, facts) }
 }
 
-// Whether a tree of outcomes has the policy's shape, and all that the trace needs of each part.
+// Whether a tree of outcomes has the policy's shape, and all that the later passes need of each
+// part.
 spec fn mirrors<Fact: Key + Copy + Owned, Duty: Copy + Owned>(
   outcome: Outcome<Fact, Duty>,
   policy: Policy<Fact, Duty>,
@@ -54,7 +55,13 @@ spec fn mirrors<Fact: Key + Copy + Owned, Duty: Copy + Owned>(
 ) -> Bool {
   outcome.verdict == verdict_of(policy, facts) and match policy {
     :rule(rule) => outcome.name == rule.name
-      and outcome.source is :rule(_, _, lacking)
+      and outcome.source is :rule(effect, duties, lacking)
+      and effect == rule.effect
+      and if conditions.answer(rule.when, facts) == false {
+        duties.is_empty()
+      } else {
+        identical(duties, rule.duties)
+      }
       and every fact: Fact {
         lacking.has(fact) == conditions.awaits(rule.when, facts, fact)
       }
