@@ -1,13 +1,14 @@
 // The laws that the package's users rely on. This file is only here for its proofs, so it can't be
 // imported. The laws are proved with numbers for the facts and the duties.
 
-part proofs/laws
+part proofs/laws, proofs/open
 
-import ./combining { cannot_accept, cannot_reject, combined, wins }
+import ./combining { blocks, cannot_accept, cannot_reject, combined, wins }
 import ./conditions { answer, awaits }
 import ./verdicts {
-  Condition, Group, Method, Place, Policy, Step, Verdict, describes, duties_of, duties_of_first,
-  lacks, mentions, outline, places_of, places_of_first, verdict_of,
+  Condition, Effect, Group, Method, PendingDuty, Place, Policy, Standing, Step, Verdict,
+  blocks_effect, describes, duties_of, duties_of_first, lacks, member_standing, mentions, outline,
+  pending_of, pending_of_first, places_of, places_of_first, top_standing, verdict_of,
 }
 
 pub type Sample = Policy<Int, Int>
@@ -242,6 +243,32 @@ pub proof fn missing_facts_are_enough(policy: Sample, facts: Facts, more: Facts)
     if lacks(policy, more, fact) { lacks(policy, facts, fact) }
   } by {
     still_lacks(policy, facts, more, fact)
+  }
+}
+
+// No duty takes me by surprise: whatever I learn later, each duty that's then owed was already
+// owed, or was pending with that verdict as its effect.
+pub proof fn no_duty_is_a_surprise(policy: Sample, facts: Facts, more: Facts, duty: Int) {
+  require extends(more, facts)
+
+  claim if policy.decide(facts) returns early {
+    if policy.decide(more) returns late {
+      if late.duties.has(duty) {
+        early.duties.has(duty) or is_pending(early.pending, duty, late.verdict)
+      }
+    }
+  }
+
+  duty_is_carried(policy, more, duty)
+  if verdict_of(policy, more) is :accept | :reject {
+    spec effect: Effect = if verdict_of(policy, more) is :accept { :accept } else { :reject }
+    duty_is_foreseen(policy, facts, more, top_standing(policy, facts), effect, duty)
+  }
+}
+
+pub spec fn is_pending(pending: [PendingDuty<Int>], duty: Int, verdict: Verdict) -> Bool {
+  any entry in pending {
+    entry.duty == duty and (entry.effect, verdict) is (:accept, :accept) | (:reject, :reject)
   }
 }
 
