@@ -3,12 +3,13 @@
 
 part proofs/laws, proofs/open
 
-import ./combining { blocks, cannot_accept, cannot_reject, combined, wins }
+import ./combining { blocks, cannot_accept, cannot_reject, combined, sways, wins }
 import ./conditions { answer, awaits }
 import ./verdicts {
   Condition, Effect, Group, Method, PendingDuty, Place, Policy, Standing, Step, Verdict,
-  blocks_effect, describes, duties_of, duties_of_first, lacks, member_standing, mentions, outline,
-  pending_of, pending_of_first, places_of, places_of_first, top_standing, verdict_of,
+  blocks_effect, describes, duties_of, duties_of_first, lacks, member_matters, member_standing,
+  mentions, needs, outline, pending_of, pending_of_first, places_of, places_of_first, top_standing,
+  verdict_of,
 }
 
 pub type Sample = Policy<Int, Int>
@@ -270,6 +271,33 @@ pub spec fn is_pending(pending: [PendingDuty<Int>], duty: Int, verdict: Verdict)
   any entry in pending {
     entry.duty == duty and (entry.effect, verdict) is (:accept, :accept) | (:reject, :reject)
   }
+}
+
+// Learning only facts that aren't needed never changes the verdict or the duties. So a decision
+// with no needed fact is final.
+pub proof fn only_needed_facts_count(policy: Sample, facts: Facts, more: Facts) {
+  require extends(more, facts)
+
+  claim if policy.decide(facts) returns early {
+    if policy.decide(more) returns late {
+      if every fact in early.needed { not more.has(fact) } {
+        late.verdict == early.verdict and late.duties == early.duties
+      }
+    }
+  }
+
+  if learns_nothing_needed(policy, facts, more, top_standing(policy, facts)) {
+    decision_stays(policy, facts, more)
+  }
+}
+
+// I'm never sent after a fact that isn't missing, and so never after one that I gave.
+pub proof fn needed_facts_are_missing(policy: Sample, facts: Facts, fact: Int) {
+  claim if policy.decide(facts) returns decision {
+    if decision.needed.has(fact) { decision.missing.has(fact) and not facts.has(fact) }
+  }
+
+  needed_is_lacked(policy, facts, top_standing(policy, facts), fact)
 }
 
 // Stands for any lookup at all: it may give a different answer each time, or fail.

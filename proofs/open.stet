@@ -111,3 +111,253 @@ proof fn first_duties_are_foreseen(
     }
   }
 }
+
+spec fn learns_nothing_needed(
+  policy: Sample,
+  facts: Facts,
+  more: Facts,
+  standing: Standing,
+) -> Bool {
+  every fact: Int {
+    if needs(policy, facts, standing, fact) { not more.has(fact) }
+  }
+}
+
+proof fn decision_stays(policy: Sample, facts: Facts, more: Facts) {
+  require extends(more, facts)
+  require learns_nothing_needed(policy, facts, more, top_standing(policy, facts))
+
+  claim verdict_of(policy, more) == verdict_of(policy, facts)
+  claim duties_of(policy, more) == duties_of(policy, facts)
+
+  spec standing = top_standing(policy, facts)
+  verdict_stays(policy, facts, more, standing)
+  if standing.carried {
+    duties_stay(
+      policy,
+      facts,
+      more,
+      standing,
+      if verdict_of(policy, more) is :accept { :accept } else { :reject },
+    )
+  } else {
+    if duties_of(policy, facts).first() is some(duty) { duty_is_carried(policy, facts, duty) }
+    if duties_of(policy, more).first() is some(duty) { duty_is_carried(policy, more, duty) }
+  }
+}
+
+proof fn verdict_stays(policy: Sample, facts: Facts, more: Facts, standing: Standing) {
+  require extends(more, facts), learns_nothing_needed(policy, facts, more, standing)
+
+  claim verdict_of(policy, more) == verdict_of(policy, facts)
+
+  match policy {
+    :rule(rule) => {
+      prove every fact: Int {
+        awaits(rule.when, facts, fact) == needs(policy, facts, standing, fact)
+      }
+
+      answer_stays(rule.when, facts, more)
+    }
+    :group(group) => {
+      spec early = verdicts_of(group.members, facts)
+      spec late = verdicts_of(group.members, more)
+      members_narrow(group.members, facts, more)
+      prove every at in 0..early.size {
+        if sways(group.method, early, at) { late[at] == early[at] }
+      } by {
+        member_learns_nothing(policy, facts, more, standing, at)
+        verdict_stays(
+          group.members[at],
+          facts,
+          more,
+          member_standing(standing, group.method, early, at),
+        )
+      }
+
+      combining_stays(group.method, late, early)
+    }
+  }
+}
+
+proof fn member_learns_nothing(
+  policy: Sample,
+  facts: Facts,
+  more: Facts,
+  standing: Standing,
+  at: Int,
+) {
+  require learns_nothing_needed(policy, facts, more, standing)
+
+  claim if policy is :group(group)
+      and member_matters(group.method, group.members, facts, standing, at) {
+    learns_nothing_needed(
+      group.members[at],
+      facts,
+      more,
+      member_standing(standing, group.method, verdicts_of(group.members, facts), at),
+    )
+  }
+}
+
+proof fn answer_stays(condition: Condition<Int>, facts: Facts, more: Facts) {
+  require extends(more, facts)
+  require every fact: Int {
+    if awaits(condition, facts, fact) { not more.has(fact) }
+  }
+
+  claim answer(condition, more) == answer(condition, facts)
+
+  answer_is_kept(condition, facts, more)
+  if answer(condition, facts) is none {
+    match condition {
+      :always => {}
+      :fact(fact) => prove awaits(condition, facts, fact)
+      :negated(inner) => answer_stays(inner, facts, more)
+      :all_of(parts) | :any_of(parts) => {
+        prove every part in parts { answer(part, more) == answer(part, facts) } by {
+          answer_stays(part, facts, more)
+        }
+      }
+    }
+  }
+}
+
+proof fn combining_stays(method: Method, late: [Verdict], early: [Verdict]) {
+  require late.size == early.size
+  require every at in 0..early.size { narrows(late[at], early[at]) }
+  require every at in 0..early.size {
+    if sways(method, early, at) { late[at] == early[at] }
+  }
+
+  claim combined(method, late) == combined(method, early) by { cases method }
+
+  combining_narrows(method, late, early)
+}
+
+// A part that comes to carry adds no duty if it had none pending, or if it had already carried and
+// learned nothing that it needed.
+proof fn duties_stay(
+  policy: Sample,
+  facts: Facts,
+  more: Facts,
+  standing: Standing,
+  effect: Effect,
+) {
+  require extends(more, facts), comes_to_carry(policy, facts, more, standing, effect)
+  require pending_of(policy, facts, standing).size == 0
+    or (standing.carried and learns_nothing_needed(policy, facts, more, standing))
+
+  claim duties_of(policy, more) == if standing.carried { duties_of(policy, facts) } else { [] }
+
+  match policy {
+    :rule(rule) => answer_is_kept(rule.when, facts, more)
+    :group(group) => {
+      spec method = group.method
+      spec members = group.members
+      spec early = verdicts_of(members, facts)
+      spec late = verdicts_of(members, more)
+      members_narrow(members, facts, more)
+      prove every at in 0..members.size {
+        duties_passed_up(method, members, more, at)
+          == if standing.carried { duties_passed_up(method, members, facts, at) } else { [] }
+      } by {
+        spec inner = member_standing(standing, method, early, at)
+        winning_is_foreseen(method, late, early, at, effect)
+        if wins(method, late, at) {
+          if pending_of(members[at], facts, inner).size > 0 {
+            // Then the member matters, so it's as it was, and had already won.
+            pending_is_passed_up(members.size, method, members, facts, standing, at)
+            member_learns_nothing(policy, facts, more, standing, at)
+            verdict_stays(members[at], facts, more, inner)
+            had_already_won(method, late, early, at)
+          }
+
+          duties_stay(members[at], facts, more, inner, effect)
+        }
+      }
+
+      first_duties_stay(members.size, method, members, facts, more, standing.carried)
+    }
+  }
+}
+
+spec fn duties_passed_up(method: Method, members: [Sample], facts: Facts, at: Int) -> [Int] {
+  if wins(method, verdicts_of(members, facts), at) { duties_of(members[at], facts) } else { [] }
+}
+
+proof fn had_already_won(method: Method, late: [Verdict], early: [Verdict], at: Int) {
+  require late.size == early.size
+  require every other in 0..early.size { narrows(late[other], early[other]) }
+  require wins(method, late, at), late[at] == early[at]
+  require combined(method, early) is :accept | :reject
+
+  claim wins(method, early, at)
+
+  combining_narrows(method, late, early)
+}
+
+proof fn pending_is_passed_up(
+  count: Int,
+  method: Method,
+  members: [Sample],
+  facts: Facts,
+  standing: Standing,
+  at: Int,
+) {
+  require 0 <= at < count <= members.size
+
+  spec inner = member_standing(standing, method, verdicts_of(members, facts), at)
+  claim pending_of(members[at], facts, inner).size
+    <= pending_of_first(count, method, members, facts, standing).size
+
+  if at < count - 1 {
+    pending_is_passed_up(count - 1, method, members, facts, standing, at)
+  }
+}
+
+proof fn first_duties_stay(
+  count: Int,
+  method: Method,
+  members: [Sample],
+  facts: Facts,
+  more: Facts,
+  carried: Bool,
+) {
+  require every at in 0..members.size {
+    duties_passed_up(method, members, more, at)
+      == if carried { duties_passed_up(method, members, facts, at) } else { [] }
+  }
+
+  claim duties_of_first(count, method, members, more)
+    == if carried { duties_of_first(count, method, members, facts) } else { [] }
+
+  if count > 0 {
+    first_duties_stay(count - 1, method, members, facts, more, carried)
+  }
+}
+
+proof fn needed_is_lacked(policy: Sample, facts: Facts, standing: Standing, fact: Int) {
+  claim if needs(policy, facts, standing, fact) { lacks(policy, facts, fact) }
+
+  if policy is :group(group) {
+    spec verdicts = verdicts_of(group.members, facts)
+    prove every at in 0..group.members.size {
+      if needs(
+        group.members[at],
+        facts,
+        member_standing(standing, group.method, verdicts, at),
+        fact,
+      ) {
+        lacks(group.members[at], facts, fact)
+      }
+    } by {
+      needed_is_lacked(
+        group.members[at],
+        facts,
+        member_standing(standing, group.method, verdicts, at),
+        fact,
+      )
+    }
+  }
+}
