@@ -6,7 +6,7 @@ part proofs/laws, proofs/open
 import ./combining { blocks, cannot_accept, cannot_reject, combined, sways, wins }
 import ./conditions { answer, awaits }
 import ./verdicts {
-  Condition, Effect, Group, Method, PendingDuty, Place, Policy, Standing, Step, Verdict,
+  Condition, Effect, Group, Method, PendingDuty, Place, Policy, Standing, Step, Verdict, ask,
   blocks_effect, describes, duties_of, duties_of_first, lacks, member_matters, member_standing,
   mentions, needs, outline, pending_of, pending_of_first, places_of, places_of_first, top_standing,
   verdict_of,
@@ -363,5 +363,88 @@ pub proof fn gathering_loses_nothing(policy: Sample, known: Facts) {
     if agree_on(policy, gathered, known) { means_the_same(policy, gathered, known) }
   } by {
     other_facts_are_ignored(policy, gathered, known)
+  }
+}
+
+pub fn gather_needed_from_source(policy: Sample, given: Facts) -> Facts {
+  // It returns my facts and the answers as they were given, and nothing else.
+  claim if succeeds {
+    every fact: Int {
+      (result.get(fact) == some(true))
+        == (given.get(fact) == some(true) or Source.look_up(fact) returned some(true))
+    }
+  }
+
+  claim if succeeds {
+    every fact: Int {
+      (result.get(fact) == some(false))
+        == (given.get(fact) == some(false) or Source.look_up(fact) returned some(false))
+    }
+  }
+
+  // Each lookup is a call of `ask`, so the claims on `gather_needed_facts` cover them all.
+  claim every fact: Int { (Source.look_up(fact) called) == (ask<Int>(fact) called) }
+  claim Source.look_up.calls.size == ask<Int>.calls.size
+  claim every fact: Int {
+    (Source.look_up(fact) returned none) == (ask<Int>(fact) returned none)
+  }
+
+  // It doesn't return until it has asked about every fact that's still needed.
+  claim if succeeds {
+    every fact: Int {
+      if needs(policy, result, top_standing(policy, result), fact) { ask<Int>(fact) returned none }
+    }
+  }
+
+  // If a lookup fails, so does this, and it asks no more.
+  claim fails == (Source.look_up failed _)
+  claim before Source.look_up(_) { not (Source.look_up failed _) }
+
+  policy.gather_needed_facts(given, fact => Source.look_up(fact))
+}
+
+// A lookup that always gives the same answers, for the law below.
+pub fn gather_needed_from_map(policy: Sample, given: Facts, answers: Facts) -> Facts {
+  claim every ask<Int>(fact) returned found { found == answers.get(fact) }
+  claim extends(result, given)
+  claim every fact, holds in result {
+    given.get(fact) == some(holds) or answers.get(fact) == some(holds)
+  }
+
+  claim every fact: Int {
+    if needs(policy, result, top_standing(policy, result), fact) {
+      not result.has(fact) and not answers.has(fact)
+    }
+  }
+
+  policy.gather_needed_facts(given, fact => answers.get(fact))
+}
+
+// Gathering only what's needed gives the same verdict and duties as looking up everything, where a
+// fact that I gave takes the place of the lookup's answer.
+pub proof fn gathering_what_is_needed_is_enough(
+  policy: Sample,
+  given: Facts,
+  answers: Facts,
+  everything: Facts,
+) {
+  require every fact: Int {
+    everything.get(fact) == if given.has(fact) { given.get(fact) } else { answers.get(fact) }
+  }
+
+  claim if gather_needed_from_map(policy, given, answers) returns gathered {
+    if policy.decide(gathered) returns a {
+      if policy.decide(everything) returns b { a.verdict == b.verdict and a.duties == b.duties }
+    }
+  }
+
+  prove every gathered: Facts {
+    if extends(everything, gathered)
+        and learns_nothing_needed(policy, gathered, everything, top_standing(policy, gathered)) {
+      verdict_of(policy, everything) == verdict_of(policy, gathered)
+        and duties_of(policy, everything) == duties_of(policy, gathered)
+    }
+  } by {
+    decision_stays(policy, gathered, everything)
   }
 }

@@ -95,20 +95,54 @@ pub fn Policy.gather_facts<Fact: Key + Copy + Owned, Duty: Copy + Owned, E>(
 // so does this.
 pub fn Policy.gather_needed_facts<Fact: Key + Copy + Owned, Duty: Copy + Owned, E>(
   self,
-  take given: Map<Fact, Bool>,
+  given: Map<Fact, Bool>,
   look_up: fn(Fact) -> Bool? fails E,
 ) -> Map<Fact, Bool> fails E {
-  var agenda = Agenda.new(self), facts = given, asked = Set<Fact>()
-  for fact, holds in facts { agenda.learn(fact, holds) }
-  for position in 0..agenda.size() {
-    fact = agenda.needed_at(position) else continue
-    if asked.add(fact) and look_up(fact) is some(holds) {
-      facts[fact] = holds
-      agenda.learn(fact, holds)
+  claim terminates
+
+  // It never asks about a fact that was given, or about one twice.
+  claim before ask<Fact>(fact) { not given.has(fact) and ask<Fact>(fact) never called }
+
+  // When it returns, each fact that's still needed has turned out to be unavailable.
+  claim if succeeds {
+    every fact: Fact {
+      if needs(self, result, top_standing(self, result), fact) {
+        not result.has(fact) and ask<Fact>(fact) returned none
+      }
     }
   }
 
+  var agenda = Agenda.new(self), facts = copy given, unavailable = Set<Fact>()
+  for fact, holds in given { agenda.learn(fact, holds) }
+  for position in 0..agenda.size() {
+    invariant every fact, holds in given { facts.get(fact) == some(holds) }
+    invariant every fact in unavailable { not facts.has(fact) and ask<Fact>(fact) returned none }
+    invariant every fact: Fact {
+      if ask<Fact>(fact) called { facts.has(fact) or unavailable.has(fact) }
+    }
+
+    fact = agenda.needed_at(position) else continue
+    if facts.has(fact) or unavailable.has(fact) { continue }
+
+    if ask(fact, look_up) is some(holds) {
+      facts[fact] = holds
+      agenda.learn(fact, holds)
+    } else {
+      unavailable.add(fact)
+    }
+  }
+
+  // The agenda is only tested, and stopping too soon could lose a duty, so `decide` checks it.
+  if not @decide(facts).needed.all(fact => unavailable.has(fact)) {
+    panic("the agenda offers every fact that's needed")
+  }
+
   facts
+}
+
+// A proof can't name the calls of a function that's passed in, but it can name this one's.
+internal fn ask<Fact, E>(fact: Fact, look_up: fn(Fact) -> Bool? fails E) -> Bool? fails E {
+  look_up(fact)
 }
 
 // Decides on one submission. A fact that isn't in `facts` is unavailable, and not false.
