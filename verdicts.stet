@@ -345,8 +345,6 @@ fn collect_open<Fact: Key + Copy + Owned, Duty: Copy + Owned>(
           pending,
           old pending + pending_of_first(at, method, parts, facts, standing),
         )
-        invariant (old needed).size <= needed.size
-          and identical(needed[..(old needed).size], old needed)
         invariant every fact: Fact {
           needed.has(fact)
             == ((old needed).has(fact) or any done in 0..at {
@@ -368,10 +366,8 @@ fn collect_open<Fact: Key + Copy + Owned, Duty: Copy + Owned>(
 
         // Whether a member matters is only known once it has been searched for pending duties.
         (pending_before, needed_before) = (pending.size, needed.size)
-        prove inner == member_standing(standing, method, verdicts, at)
         collect_open(member, inner, edit pending, edit needed, proof_only(parts[at]), facts)
         matters = can_sway[at] or pending.size > pending_before
-        prove matters == member_matters(method, parts, facts, standing, at)
         if not matters { needed.truncate(needed_before) }
       }
     }

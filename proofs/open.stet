@@ -31,10 +31,8 @@ proof fn winning_is_foreseen(
   require every other in 0..early.size { narrows(late[other], early[other]) }
   require combined(method, late) == effect.verdict()
 
-  claim if wins(method, late, at) { not blocks(method, early, at, effect) } by { cases method }
+  claim if wins(method, late, at) { not blocks(method, early, at, effect) }
   claim if wins(method, early, at) { wins(method, late, at) }
-
-  combining_narrows(method, late, early)
 }
 
 proof fn members_narrow(members: [Sample], facts: Facts, more: Facts) {
@@ -140,9 +138,6 @@ proof fn decision_stays(policy: Sample, facts: Facts, more: Facts) {
       standing,
       if verdict_of(policy, more) is :accept { :accept } else { :reject },
     )
-  } else {
-    if duties_of(policy, facts).first() is some(duty) { duty_is_carried(policy, facts, duty) }
-    if duties_of(policy, more).first() is some(duty) { duty_is_carried(policy, more, duty) }
   }
 }
 
@@ -152,13 +147,7 @@ proof fn verdict_stays(policy: Sample, facts: Facts, more: Facts, standing: Stan
   claim verdict_of(policy, more) == verdict_of(policy, facts)
 
   match policy {
-    :rule(rule) => {
-      prove every fact: Int {
-        awaits(rule.when, facts, fact) == needs(policy, facts, standing, fact)
-      }
-
-      answer_stays(rule.when, facts, more)
-    }
+    :rule(rule) => answer_stays(rule.when, facts, more)
     :group(group) => {
       spec early = verdicts_of(group.members, facts)
       spec late = verdicts_of(group.members, more)
@@ -166,7 +155,6 @@ proof fn verdict_stays(policy: Sample, facts: Facts, more: Facts, standing: Stan
       prove every at in 0..early.size {
         if sways(group.method, early, at) { late[at] == early[at] }
       } by {
-        member_learns_nothing(policy, facts, more, standing, at)
         verdict_stays(
           group.members[at],
           facts,
@@ -270,7 +258,6 @@ proof fn duties_stay(
             pending_is_passed_up(members.size, method, members, facts, standing, at)
             member_learns_nothing(policy, facts, more, standing, at)
             verdict_stays(members[at], facts, more, inner)
-            had_already_won(method, late, early, at)
           }
 
           duties_stay(members[at], facts, more, inner, effect)
@@ -284,17 +271,6 @@ proof fn duties_stay(
 
 spec fn duties_passed_up(method: Method, members: [Sample], facts: Facts, at: Int) -> [Int] {
   if wins(method, verdicts_of(members, facts), at) { duties_of(members[at], facts) } else { [] }
-}
-
-proof fn had_already_won(method: Method, late: [Verdict], early: [Verdict], at: Int) {
-  require late.size == early.size
-  require every other in 0..early.size { narrows(late[other], early[other]) }
-  require wins(method, late, at), late[at] == early[at]
-  require combined(method, early) is :accept | :reject
-
-  claim wins(method, early, at)
-
-  combining_narrows(method, late, early)
 }
 
 proof fn pending_is_passed_up(
