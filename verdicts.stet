@@ -320,22 +320,11 @@ fn collect_open<Fact: Key + Copy + Owned, Duty: Copy + Owned>(
   match outcome.source {
     :rule(effect, own, lacking) => {
       needed.extend(lacking)
-      is_blocked = if effect is :accept {
-        standing.accepts_blocked
-      } else {
-        standing.rejects_blocked
-      }
-
-      if own.is_empty() or standing.carried or is_blocked { return }
-
-      rule = Frozen.of(outcome.name)
-      pending.append(own.map(duty => PendingDuty { duty, rule, effect }))
+      add_pending(outcome.name, effect, own, standing, edit pending)
     }
     :group(method, members) => {
       verdicts = members.map(member => member.verdict)
-      won = winners(method, verdicts)
-      accepts_blocked = blocked(method, verdicts, :accept)
-      rejects_blocked = blocked(method, verdicts, :reject)
+      standings = member_standings(standing, method, verdicts)
       can_sway = swaying(method, verdicts)
 
       spec parts = members_of(policy)
@@ -358,20 +347,43 @@ fn collect_open<Fact: Key + Copy + Owned, Duty: Copy + Owned>(
             })
         }
 
-        inner = Standing {
-          carried: standing.carried and won[at],
-          accepts_blocked: standing.accepts_blocked or accepts_blocked[at],
-          rejects_blocked: standing.rejects_blocked or rejects_blocked[at],
-        }
-
         // Whether a member matters is only known once it has been searched for pending duties.
         (pending_before, needed_before) = (pending.size, needed.size)
-        collect_open(member, inner, edit pending, edit needed, proof_only(parts[at]), facts)
+        collect_open(member, standings[at], edit pending, edit needed, proof_only(parts[at]), facts)
         matters = can_sway[at] or pending.size > pending_before
         if not matters { needed.truncate(needed_before) }
       }
     }
   }
+}
+
+// This and the next are kept apart from `collect_open`, so that each level takes less of the stack.
+fn add_pending<Duty: Copy + Owned>(
+  name: Str,
+  effect: Effect,
+  duties: [Duty],
+  standing: Standing,
+  edit pending: List<PendingDuty<Duty>>,
+) {
+  is_blocked = if effect is :accept { standing.accepts_blocked } else { standing.rejects_blocked }
+  if duties.is_empty() or standing.carried or is_blocked { return }
+
+  rule = Frozen<Text>.of(name)
+  pending.append(duties.map(duty => PendingDuty { duty, rule, effect }))
+}
+
+fn member_standings(group: Standing, method: Method, members: [Verdict]) -> List<Standing> {
+  claim result.size == members.size
+  claim every at in 0..members.size { result[at] == member_standing(group, method, members, at) }
+
+  won = winners(method, members)
+  accepts_blocked = blocked(method, members, :accept)
+  rejects_blocked = blocked(method, members, :reject)
+  List.filled_by(members.size, at => Standing {
+    carried: group.carried and won[at],
+    accepts_blocked: group.accepts_blocked or accepts_blocked[at],
+    rejects_blocked: group.rejects_blocked or rejects_blocked[at],
+  })
 }
 
 // `policy` and `facts` are what the outcome was made from. Only the proof reads them.
