@@ -1,5 +1,5 @@
 # verdicts
-A Stet package that folds nested policies into one verdict: accept, reject, not applicable or undetermined. Several teams can each write rules about whether a submission may go ahead, and some of the facts may be unavailable. With the verdict you get its duties, the missing facts and a trace.
+A Stet package that folds nested policies into one verdict: accept, reject, not applicable or undetermined. Several teams can each write rules about whether a submission may go ahead, and some of the facts may be unavailable. With the verdict you get its duties, the missing facts, a trace, and what's still open.
 
 Add it to your program with `stet add DIR policy/verdicts`, where DIR is this folder.
 
@@ -52,27 +52,93 @@ A condition is `:always`, `:fact(f)`, `:negated(c)`, `:all_of([…])` or `:any_o
 
 A group is not applicable if all of its members are. In any other case it's undetermined, and remembers all that its members might have said. A first-applicable group leaves out the members after its first accept or reject.
 
+## What's still open
+An accept can come without a duty that one more fact would add. `decision.pending` lists the duties that may still become owed, and `decision.needed` the missing facts that are worth finding. **A decision with no needed fact is final:** nothing that you learn later can change its verdict or its duties.
+
+If lookups are slow or cost money, `gather_needed_facts` makes only those that are needed.
+
+```stet
+import policy/verdicts { Group, Policy, Rule }
+
+type Fact = is_signed | is_export | is_trusted
+type Duty = record_notice | file_customs
+
+// Returns none if the fact is unavailable. It may also fail.
+fn look_up(fact: Fact) -> Bool? {
+  Console.print("looking up {fact}")
+  true
+}
+
+fn main() {
+  policy = Policy<Fact, Duty>.group(Group {
+    name: "release",
+    method: :rejection_first,
+    members: [
+      :rule(Rule { name: "signed", effect: :accept, when: :fact(:is_signed), duties: [:record_notice] }),
+      :rule(Rule { name: "export", effect: :accept, when: :fact(:is_export), duties: [:file_customs] }),
+      :rule(Rule { name: "trusted", effect: :accept, when: :fact(:is_trusted) }),
+    ],
+  })
+
+  known = Map.of_pairs([(Fact.is_signed, true)])
+  early = policy.decide(known)
+  Console.print("{early.verdict}, but it needs {early.needed}")
+  for entry in early.pending { Console.print("{entry.rule} may add {entry.duty} on {entry.effect}") }
+
+  // Pass `Map()` if you have no facts yet.
+  decision = policy.decide(policy.gather_needed_facts(known, fact => look_up(fact)))
+
+  // Test this even after gathering, since a needed fact may have been unavailable.
+  if decision.verdict is :accept and decision.needed.is_empty() {
+    Console.print("final accept, with {decision.duties}")
+  }
+}
+```
+```text
+accept, but it needs [is_export]
+export may add file_customs on accept
+looking up is_export
+final accept, with [record_notice, file_customs]
+```
+A rule's duties are **pending** if it applies or can't be evaluated, it hasn't carried, and no group above it blocks it.
+
+| Method | It blocks a rule that's one of its members, or inside one, if |
+|-|-|
+| `:rejection_first` | The rule's effect is accept, and another member rejects. |
+| `:acceptance_first` | The rule's effect is reject, and another member accepts. |
+| `:first_applicable` | An earlier member accepts or rejects. |
+| `:exactly_one` | Another member accepts or rejects. |
+
+A fact is **needed** if a rule that matters lacks it. The top of the policy matters, and a member of a group that matters does too if either is true:
+- It has a pending duty, itself or at any depth.
+- Both it and the group are undetermined. This doesn't count in an exactly-one group where several members accept or reject, or after a first-applicable group's first accept or reject.
+
+Both lists go by these rules alone, so they may hold something that turns out not to count. A final decision can still have pending duties, which will then never be owed, so go by `needed`.
+
 ## Calls
 | Call | What it gives |
 |-|-|
 | `policy.decide(facts)` | A `Decision`, from a `Map<Fact, Bool>`. |
 | `policy.gather_facts(fact => …)` | That map, by asking your function once about each fact that the policy mentions. Return none for one that's unavailable. |
+| `policy.gather_needed_facts(given, fact => …)` | The facts that you gave, together with your function's answers. Each time, it asks about the first needed fact that it hasn't asked about, judged on all that's known by then. It goes on past one that's unavailable, and fails if your function does. |
 | `decision.verdict` | The overall verdict. |
 | `decision.duties` | The duties of the rules whose accept or reject carried to the top, in the policy's order. |
 | `decision.missing` | The facts that kept any rule from being evaluated, once each. |
+| `decision.pending` | A `PendingDuty` for each duty that may still become owed, in the policy's order, with repeats kept. It has the `duty`, and its rule's name and effect, as `rule` and `effect`. The name is a shared `Frozen<Text>`, so compare it as `entry.rule.value`. |
+| `decision.needed` | The missing facts that are worth finding, once each, in the order in which the rules that matter name them. |
 | `decision.trace` | A `Step` for each group and rule, with its `name`, `depth`, `verdict`, `kind` and whether it `carried`. The kind is `:rule(missing)`, `:group(method)`, or `:conflict` for an exactly-one group in which several members apply. |
 | `decision.explain()` | The trace as text, with one line for each step, indented by its depth. |
 
 In that text, the indent stops growing at 32 levels, and a deeper line starts with a number, as in `[depth 33]`. A name is put in quotes, as in JSON, if it's empty, starts with a space or an invisible character, or has a `:`, `[` or `"`. Missing facts come last, as they print, so one that has a comma can read as two. A control character in a name or a fact, such as a line break, is shown as U+FFFD. The text is for people, and a program should read `decision.trace`.
 
-The package reads and writes nothing itself. A million rules take about half a second.
+The package reads and writes nothing itself. Deciding on a million rules takes under half a second, and gathering a needed fact for each takes about two seconds.
 
-It recurses over the policy, so nesting that's deep enough overflows the stack, which is a panic. In a native build, 100,000 levels work and a million don't. In JavaScript, 2,000 work and 5,000 don't, and a browser may have less room. If you read policies from outside, limit their depth as you read them. `stet add` reports "7 unproved guards that could panic", and all seven are this check of the stack.
+It recurses over the policy, so nesting that's deep enough overflows the stack, which is a panic. In a native build, 100,000 levels work and a million don't. In JavaScript, 2,000 work and 5,000 don't, and a browser may have less room. If you read policies from outside, limit their depth as you read them. `stet add` reports "7 calls of `panic` and 12 unproved guards that could panic". Ten of the guards are this check of the stack. The other two are on counts, and they and the calls of `panic` are in `gather_needed_facts`, where only a bug in this package could set them off.
 
 ## What's proved
-The laws are in proved.stet, and the claims on `decide` are in verdicts.stet. They're proved with numbers as the facts and duties. Other types run the same generic code, but their own comparing, hashing and printing aren't covered.
+The laws are in proved.stet, and the claims on `decide` and `gather_needed_facts` are in verdicts.stet. They're proved with numbers as the facts and duties. Other types run the same generic code, but their own comparing, hashing and printing aren't covered.
 
-**Getting an answer.** `decide`, `gather_facts` and `explain` always end, and can't panic unless deep nesting overflows the stack. That assumes that there's enough memory, and that your lookup ends and doesn't panic. The rest holds for every call that returns.
+**Getting an answer.** `decide`, `gather_facts` and `explain` always end, and can't panic unless deep nesting overflows the stack. That assumes that there's enough memory, and that your lookup ends and doesn't panic. `gather_needed_facts` always ends too, but that it doesn't panic is only tested. The rest holds for every call that returns.
 
 **The verdict**
 - It's the one that Rules and Groups above describe.
@@ -88,6 +154,12 @@ The laws are in proved.stet, and the claims on `decide` are in verdicts.stet. Th
 - A fact is listed as missing exactly when a rule's condition is waiting for it. It's listed once, and never if you gave it.
 - Once you've supplied the listed facts as well, none is missing.
 
+**Pending duties and needed facts**
+- The pending duties are just those that What's still open describes, in order, each with its rule's name and effect.
+- The needed facts are just those that it describes, once each. Every one is missing, and none is one that you gave.
+- No duty takes you by surprise. Whatever facts you learn later, each duty that's then owed was already owed, or was pending with that verdict as its effect.
+- Learning only facts that aren't needed never changes the verdict or the duties. So a decision with no needed fact is final.
+
 **The trace**
 - It has one step for each rule and group, in the policy's order, with that part's own name, depth, verdict and kind. The first step has the overall verdict.
 - The duties are just those of the rules that are marked as carried, in order. A step that's marked has the same accept or reject as the decision.
@@ -97,11 +169,16 @@ The laws are in proved.stet, and the claims on `decide` are in verdicts.stet. Th
 **Gathering facts**
 - `gather_facts` asks about each fact that the policy mentions, once, and about no other. It keeps each answer as given, leaves out an unavailable fact, and fails exactly when your lookup does.
 - Deciding on the facts that it gathers from a map gives the same verdict, duties and set of missing facts as deciding on the whole map.
+- `gather_needed_facts` never asks about a fact that you gave, or about one twice. It returns your facts and the answers as they were given, and nothing else. It fails exactly when your lookup does, and then asks no more.
+- Gathering only what's needed gives the same verdict and duties as looking up everything, if your lookup's answers don't depend on what was asked before. Facts that you gave take the place of its answers. This one is **checked on every call**: before it returns, `gather_needed_facts` decides on what it has, and panics if a fact is needed that it hasn't asked about. It's proved that passing that check is enough, and only tested that it always passes.
 
 ## What's only tested
 - All that `explain` says: that it has a line for each step, and that a line gives the step's own depth, name and verdict.
 - The order of the missing facts, in a decision and in a step, and the order in which `gather_facts` asks.
+- The order of the needed facts.
+- That `gather_needed_facts` asks only about needed facts, in the right order, and doesn't stop too soon. tests/gathering.tests compares each question with a fresh decision, on 6,000 random policies.
+- That a duty is owed no more times than it was owed or pending before.
 - That reordering a group keeps the same duties and missing facts, and that with no fact missing, only a conflict leaves the verdict undetermined.
-- Size: tests/growth.tests checks that the work and the text stay in proportion to the policy, for deep and wide ones. test/large.stet runs a million rules, and 100,000 levels of groups and of conditions.
+- Size: tests/growth.tests checks that the work and the text stay in proportion to the policy, for deep and wide ones. test/large.stet runs a million rules, and 100,000 levels of groups and of conditions, through `decide` and both ways of gathering.
 
-tests/model.tests compares whole decisions with a plain model, on generated policies and on every policy of one small shape, and compares their text on generated ones. The depth of the stack is the only thing that's checked at run time.
+tests/model.tests compares whole decisions with a plain model, on generated policies and on every policy of one small shape, and compares their text, and the gathering of needed facts, on generated ones.
