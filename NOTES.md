@@ -1,7 +1,8 @@
 # Notes
 
 ## Open questions about the spec
-None.
+1. Should a group fall back while a member is undetermined? The ticket on fallbacks says that it does whenever no member accepts or rejects. But then "otherwise accept" would accept while an embargo couldn't be checked, against rule 1, and one more fact could overturn either fallback, against rule 4. Those rules are kept: where settling a member could give another verdict, the group stays undetermined.
+2. Should a group fall back over a member that's undetermined because of an exactly-one conflict? It doesn't, since a group goes by its members' verdicts, and that one says "might accept or reject". No fact can settle a conflict, so rule 4 would allow it. But it would hide a fault in the policy, and a fallback accept could break rule 1.
 
 ## Rules that must always hold
 1. A rule that might have rejected never lets a rejection-first group accept, unless a group in between overrules it by its own method.
@@ -15,10 +16,19 @@ None.
 9. No duty takes me by surprise: whatever facts I learn later, each duty that's then owed was already owed, or was pending with that verdict as its effect.
 10. Learning only facts that aren't needed never changes the verdict or the duties.
 11. Gathering only what's needed gives the same verdict and duties as looking up everything.
+12. A group with a fallback is never not applicable.
+13. A group's fallback never changes its verdict when one of its members accepts or rejects.
+14. A policy with no fallback is decided by its rules and methods alone, and its trace shows no fallback.
 
 ## Other rules that a user would notice
 - An inner group may overrule a possible rejection by its own method, just as it would an outright one.
 - An exactly-one group in which several members apply is undetermined, even if they agree. So it gives no duties, and a rejection-first group above it can't accept.
+- Any group may have a fallback, accept or reject. It gives that as its verdict when none of its members accepts or rejects, except in these cases, where it's undetermined:
+  - A member might give the opposite verdict. The group then might accept or reject.
+  - It's an exactly-one group with several undetermined members, which could conflict. It might accept or reject.
+  - It's a first-applicable group with several undetermined members, since it would be undetermined if just a later one turned out to apply. If they all point the fallback's way, so does its doubt.
+- So a group can fall back while members that could only agree with it are undetermined. Their duties are pending as usual.
+- The groups above treat a fallback's verdict like any other accept or reject, and it has no duties. It adds no step to the trace. The group's own step is marked, and its line ends with ", by fallback", only if the fallback became its verdict.
 - A verdict may stand while duties are in doubt. The pending duties show that.
 - Nesting has no limit, so a policy that's deep enough overflows the stack and panics.
 - A rule's duties are pending if it applies or can't be evaluated, it hasn't carried, and no group above it blocks it. Each entry gives the duty, the rule's name and its effect, in the policy's order, with repeats kept. A group blocks a rule that's one of its members, or inside one, in just these cases:
@@ -36,6 +46,6 @@ None.
 - A first-applicable group is undetermined if an undetermined member comes before its first accept or reject, even when both point the same way, since it isn't known whose duties apply.
 - A duty that two winning rules both carry is returned twice.
 - Only rules have conditions and duties. A group has neither.
-- An empty group is not applicable. An empty `:all_of` holds, and an empty `:any_of` doesn't.
+- An empty group gives its fallback, or is not applicable if it has none. An empty `:all_of` holds, and an empty `:any_of` doesn't.
 - The parts of a condition are evaluated separately, so "this fact or its negation" can't be told while the fact is missing.
 - Names are only labels for the trace, and needn't be unique.
