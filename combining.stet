@@ -1,4 +1,4 @@
-// Verdicts, and the four ways in which a group makes one verdict out of its members'.
+// Verdicts, the four ways in which a group makes one verdict out of its members', and fallbacks.
 
 // What a rule says when it applies.
 pub type Effect = accept | reject
@@ -39,6 +39,36 @@ pub fn Verdict.might_reject(self) -> Bool {
 }
 
 // Returns the verdict of a group whose members gave these verdicts.
+pub fn conclude(method: Method, fallback: Effect?, members: [Verdict]) -> Verdict {
+  claim result == concluded(method, fallback, members)
+
+  verdict = combine(method, members)
+  effect = fallback else return verdict
+  if falls_back(method, fallback, members) { return effect.verdict() }
+  if members.any(member => member.is_decisive()) { return verdict }
+
+  // The undetermined members might not have applied, so the fallback is part of the doubt.
+  unsettled([verdict, effect.verdict()])
+}
+
+// Whether a group gives its fallback. It does if no member accepts or rejects, unless settling an
+// undetermined one could overturn that.
+pub fn falls_back(method: Method, fallback: Effect?, members: [Verdict]) -> Bool {
+  claim result == uses_fallback(method, fallback, members)
+
+  effect = fallback else return false
+  might_agree = Verdict.undetermined(effect.doubt())
+  if not members.all(member => member is :not_applicable or member == might_agree) { return false }
+
+  match method {
+    :rejection_first | :acceptance_first => true
+
+    // If the second of two turned out to apply, the first would leave the group undetermined.
+    :first_applicable | :exactly_one => members.count(member => member == might_agree) <= 1
+  }
+}
+
+// Returns what a method makes of these verdicts, before any fallback.
 pub fn combine(method: Method, members: [Verdict]) -> Verdict {
   claim result == combined(method, members)
 
@@ -171,6 +201,35 @@ fn unsettled(members: [Verdict]) -> Verdict {
 // The claims are written in terms of these definitions, which are never compiled.
 
 // A group's verdict.
+pub spec fn concluded(method: Method, fallback: Effect?, members: [Verdict]) -> Verdict {
+  verdict = combined(method, members)
+  if members.has(:accept) or members.has(:reject) { return verdict }
+
+  match (fallback, uses_fallback(method, fallback, members)) {
+    (none, _) => verdict
+    (some(:accept), true) => :accept
+    (some(:reject), true) => :reject
+    (some(:accept), false) =>
+      :undetermined(if cannot_reject(verdict) { :might_accept } else { :might_do_either })
+    (some(:reject), false) =>
+      :undetermined(if cannot_accept(verdict) { :might_reject } else { :might_do_either })
+  }
+}
+
+// Whether a group's verdict comes from its fallback.
+pub spec fn uses_fallback(method: Method, fallback: Effect?, members: [Verdict]) -> Bool {
+  fallback is some(effect) and every at in 0..members.size {
+    match (members[at], effect) {
+      (:not_applicable, _) => true
+      (:undetermined(:might_accept), :accept)
+        | (:undetermined(:might_reject), :reject) => method is :rejection_first | :acceptance_first
+          or every earlier in 0..at { members[earlier] is :not_applicable }
+      else => false
+    }
+  }
+}
+
+// A group's verdict by its method alone.
 pub spec fn combined(method: Method, members: [Verdict]) -> Verdict {
   if members.all(member => member is :not_applicable) { return :not_applicable }
 

@@ -46,3 +46,45 @@ test "exactly one is undetermined if two members apply, or might" {
   second = each(Verdict.accept, Verdict.reject, might_accept, might_reject, either)
   expect combine(:exactly_one, [first, :not_applicable, second]) == either
 }
+
+test "a group in which nothing applies gives its fallback, if it has one" {
+  method = each(Method.all)
+  members = List.filled(each(0..3), Verdict.not_applicable)
+  expect conclude(method, :accept, members) == :accept
+  expect conclude(method, :reject, members) == :reject
+  expect conclude(method, none, members) == :not_applicable
+}
+
+test "a fallback changes nothing once a member accepts or rejects" (
+  method: Method,
+  fallback: Effect,
+  before: List<Verdict>,
+  said: Effect,
+  after: List<Verdict>,
+) {
+  members = before + [said.verdict()] + after
+  expect conclude(method, fallback, members) == combine(method, members)
+  expect not falls_back(method, fallback, members)
+}
+
+test "a fallback only adds to the doubt while a member might say the opposite" {
+  method = each(Method.all)
+  expect conclude(method, :accept, [might_reject]) == either
+  expect conclude(method, :reject, [might_accept]) == either
+  expect conclude(method, each(Effect.all), [either]) == either
+}
+
+test "a group falls back past one member that could only agree" {
+  method = each(Method.all)
+  expect conclude(method, :accept, [:not_applicable, might_accept]) == :accept
+  expect conclude(method, :reject, [might_reject, :not_applicable]) == :reject
+}
+
+test "a group falls back past several such members only if any one of them would settle it" {
+  effect = each(Effect.all)
+  doubt = Verdict.undetermined(effect.doubt())
+  expect conclude(:rejection_first, effect, [doubt, doubt]) == effect.verdict()
+  expect conclude(:acceptance_first, effect, [doubt, doubt]) == effect.verdict()
+  expect conclude(:first_applicable, effect, [doubt, doubt]) == doubt
+  expect conclude(:exactly_one, effect, [doubt, doubt]) == either
+}
