@@ -89,7 +89,8 @@ fn Agenda.add_policy<Fact: Key + Copy + Owned, Duty: Copy + Owned>(
       if not rule.duties.is_empty() { owing = 1 }
     }
     :group(group) => {
-      @start(:group(Tally.filled(group.method, group.members.size, unknown)), parent)
+      tally = Tally.filled(group.method, group.fallback, group.members.size, unknown)
+      @start(:group(tally), parent)
       for member in group.members {
         if @add_policy(member, id) { owing += 1 }
       }
@@ -125,7 +126,7 @@ fn Agenda.add_condition(edit self, condition: Condition<Fact>, parent: Id, is_ne
 // The tally for parts of a condition. It has one more member, which gives the answer for no parts.
 fn junction(parts: Size, needs_all: Bool) -> Tally {
   var tally =
-    Tally.filled(if needs_all { :rejection_first } else { :acceptance_first }, parts, unknown)
+    Tally.filled(if needs_all { :rejection_first } else { :acceptance_first }, none, parts, unknown)
   tally.add(if needs_all { :accept } else { :reject })
   tally
 }

@@ -140,11 +140,12 @@ pub table is_blocker(method: Method, member: Verdict, effect: Effect) -> Bool {
 }
 
 // Says of each member whether settling it could change the group's verdict.
-pub fn swaying(method: Method, members: [Verdict]) -> List<Bool> {
+pub fn swaying(method: Method, fallback: Effect?, members: [Verdict]) -> List<Bool> {
   claim result.size == members.size
   claim every at in 0..members.size { result[at] == sways(method, members, at) }
 
-  is_open = combine(method, members) is :undetermined(_) and not is_conflict(method, members)
+  is_open =
+    conclude(method, fallback, members) is :undetermined(_) and not is_conflict(method, members)
   winner = if method is :first_applicable {
     members.find_where(member => member.is_decisive())
   } else {

@@ -1,10 +1,10 @@
 // Keeps a group's verdict up to date as its members' change, without going through them again.
 
-import ./combining { Method, Verdict, combine, is_conflict }
+import ./combining { Effect, Method, Verdict, conclude, is_conflict }
 
 // How many of a group's members have each verdict. In a first-applicable group, those after the
 // first accept or reject have to be removed.
-pub type Tally { pub readonly method: Method, counts: [Int; 6] = [0; 6] }
+pub type Tally { pub readonly method: Method, fallback: Effect?, counts: [Int; 6] = [0; 6] }
 
 // The accept and the reject come last, as they do among the members of a first-applicable group.
 const kinds: [Verdict; 6] = [
@@ -28,8 +28,8 @@ table slot(verdict: Verdict) -> Slot {
 }
 
 // A group of this many members, which all have the same verdict.
-pub fn Tally.filled(method: Method, size: Size, member: Verdict) -> Tally {
-  var tally = Tally { method }
+pub fn Tally.filled(method: Method, fallback: Effect?, size: Size, member: Verdict) -> Tally {
+  var tally = Tally { method, fallback }
   tally.counts[slot(member)] = size
   tally
 }
@@ -38,7 +38,7 @@ pub fn Tally.add(edit self, member: Verdict) { @counts[slot(member)] += 1 }
 
 pub fn Tally.remove(edit self, member: Verdict) { @counts[slot(member)] -= 1 }
 
-pub fn Tally.verdict(self) -> Verdict { combine(@method, @sample()) }
+pub fn Tally.verdict(self) -> Verdict { conclude(@method, @fallback, @sample()) }
 
 pub fn Tally.is_conflict(self) -> Bool { is_conflict(@method, @sample()) }
 

@@ -1,9 +1,10 @@
 test "a tally gives the verdict of the members that are left in it" (
   method: Method,
+  fallback: Effect?,
   members: List<Verdict>,
   removed: List<Verdict>,
 ) {
-  var tally = Tally.filled(method, 0, :not_applicable)
+  var tally = Tally.filled(method, fallback, 0, :not_applicable)
   for member in removed + members { tally.add(member) }
   for member in removed { tally.remove(member) }
   if method is :first_applicable
@@ -11,6 +12,6 @@ test "a tally gives the verdict of the members that are left in it" (
     for member in members[at + 1..] { tally.remove(member) }
   }
 
-  expect tally.verdict() == combine(method, members)
+  expect tally.verdict() == conclude(method, fallback, members)
   expect tally.is_conflict() == is_conflict(method, members)
 }

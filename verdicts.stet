@@ -11,7 +11,7 @@ part meaning, tracing, open, proofs/outcomes
 
 import ./agenda { Agenda }
 import ./combining {
-  blocked, blocks, combine, combined, has_conflict, is_conflict, swaying, sways, winners, wins,
+  blocked, blocks, combined, conclude, has_conflict, is_conflict, swaying, sways, winners, wins,
 }
 import ./conditions
 import ./steps
@@ -41,6 +41,9 @@ pub data Group<Fact: Key + Copy + Owned, Duty: Copy + Owned> {
   name: Text,
   method: Method,
   members: List<Policy<Fact, Duty>>,
+  // The group's verdict if no member accepts or rejects. The group is undetermined instead if
+  // settling an undetermined member could give another verdict.
+  fallback: Effect? = none,
 }
 
 pub data Decision<Fact: Key + Copy + Owned, Duty: Copy + Owned> {
@@ -226,7 +229,7 @@ type Outcome<Fact, Duty> { name: Text, verdict: Verdict, source: Source<Fact, Du
 // evaluated.
 type Source<Fact, Duty> =
   | rule(Effect, List<Duty>, List<Fact>)
-  | group(Method, List<Outcome<Fact, Duty>>)
+  | group(Method, Effect?, List<Outcome<Fact, Duty>>)
 
 fn judge<Fact: Key + Copy + Owned, Duty: Copy + Owned>(
   policy: Policy<Fact, Duty>,
@@ -271,8 +274,8 @@ fn judge<Fact: Key + Copy + Owned, Duty: Copy + Owned>(
       }
 
       proof same_duties(members.size, group.method, members, group.members, facts)
-      verdict = combine(group.method, members.map(member => member.verdict))
-      Outcome { name: group.name, verdict, source: :group(group.method, members) }
+      verdict = conclude(group.method, group.fallback, members.map(member => member.verdict))
+      Outcome { name: group.name, verdict, source: :group(group.method, group.fallback, members) }
     }
   }
 }
@@ -282,7 +285,7 @@ fn collect_duties<Fact, Duty: Copy + Owned>(outcome: Outcome<Fact, Duty>, edit d
 
   match outcome.source {
     :rule(_, own, _) => if outcome.verdict.is_decisive() { duties.extend(own) }
-    :group(method, members) => {
+    :group(method, _, members) => {
       for at, won in winners(method, members.map(member => member.verdict)) {
         if won { collect_duties(members[at], edit duties) }
       }
@@ -322,10 +325,10 @@ fn collect_open<Fact: Key + Copy + Owned, Duty: Copy + Owned>(
       needed.extend(lacking)
       add_pending(outcome.name, effect, own, standing, edit pending)
     }
-    :group(method, members) => {
+    :group(method, fallback, members) => {
       verdicts = members.map(member => member.verdict)
       standings = member_standings(standing, method, verdicts)
-      can_sway = swaying(method, verdicts)
+      can_sway = swaying(method, fallback, verdicts)
 
       spec parts = members_of(policy)
       prove verdicts == parts.map(member => verdict_of(member, facts))
@@ -406,7 +409,7 @@ fn collect_steps<Fact: Key + Copy + Owned, Duty: Copy + Owned>(
   match source {
     :rule(_, _, lacking) =>
       trace.push(Step { name, depth, verdict, carried, kind: :rule(Set.of(lacking).keys()) })
-    :group(method, members) => {
+    :group(method, _, members) => {
       verdicts = members.map(member => member.verdict)
       kind: StepKind<Fact> = if is_conflict(method, verdicts) { :conflict } else { :group(method) }
       trace.push(Step { name, depth, verdict, carried, kind })

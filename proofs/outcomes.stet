@@ -5,7 +5,7 @@ part of verdicts
 spec fn duties_in<Fact, Duty: Copy + Owned>(outcome: Outcome<Fact, Duty>) -> [Duty] {
   match outcome.source {
     :rule(_, own, _) => if outcome.verdict is :accept | :reject { own } else { [] }
-    :group(method, members) => duties_in_first(members.size, method, members)
+    :group(method, _, members) => duties_in_first(members.size, method, members)
   }
 }
 
@@ -66,8 +66,9 @@ spec fn mirrors<Fact: Key + Copy + Owned, Duty: Copy + Owned>(
         lacking.has(fact) == conditions.awaits(rule.when, facts, fact)
       }
     :group(group) => outcome.name == group.name
-      and outcome.source is :group(method, members)
+      and outcome.source is :group(method, fallback, members)
       and method == group.method
+      and fallback == group.fallback
       and members.size == group.members.size
       and every at in 0..members.size { mirrors(members[at], group.members[at], facts) }
   }

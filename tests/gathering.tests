@@ -30,6 +30,13 @@ fn random_policy(edit rng: random.Rng, fact_count: Int, depth: Int) -> Sample {
   :group(Group { name: "group", method: Method.all[rng.below(4)], members })
 }
 
+// Gives about two groups in three a fallback.
+fn with_fallbacks(edit rng: random.Rng, policy: Sample) -> Sample {
+  :group(group) = policy else return policy
+  members = group.members.map(member => with_fallbacks(edit rng, member))
+  :group(Group { ..group, members, fallback: Effect.all.get(rng.below(3)) })
+}
+
 fn random_facts(edit rng: random.Rng, fact_count: Int, percent_known: Int) -> Map<Int, Bool> {
   var facts = Map<Int, Bool>()
   for fact in 0..fact_count {
@@ -42,9 +49,11 @@ fn random_facts(edit rng: random.Rng, fact_count: Int, percent_known: Int) -> Ma
 test "each question is the first needed fact that's left, and nothing is lost by stopping" {
   set_time_limit(120s)
   fact_count = each(4, 12, 60)
+  has_fallbacks = each(false, true)
   var rng = random.new(u64(fact_count))
   for _ in 0..2_000 {
-    policy = random_policy(edit rng, fact_count, 4)
+    var policy = random_policy(edit rng, fact_count, 4)
+    if has_fallbacks { policy = with_fallbacks(edit rng, policy) }
     given = random_facts(edit rng, fact_count, 15)
     answers = random_facts(edit rng, fact_count, 85)
 

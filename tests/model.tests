@@ -53,6 +53,38 @@ fn group_verdict(method: Method, members: [Verdict]) -> Verdict {
   }
 }
 
+// The group falls back if no member accepts or rejects, and no member could change that verdict by
+// doing so. Otherwise the fallback is one more thing that the group might say.
+fn verdict_with_fallback(method: Method, fallback: Effect?, members: [Verdict]) -> Verdict {
+  plain = group_verdict(method, members)
+  effect = fallback else return plain
+  if members.has(:accept) or members.has(:reject) { return plain }
+
+  (own, opposite) = if effect is :accept {
+    (Verdict.accept, Said.reject)
+  } else {
+    (Verdict.reject, Said.accept)
+  }
+
+  if one_member_settled(members).all(later => group_verdict(method, later) == own) { return own }
+  if options(plain).has(opposite) { :undetermined(:might_do_either) } else { plain }
+}
+
+// Each way in which one of these members might turn out to accept or reject.
+fn one_member_settled(members: [Verdict]) -> List<List<Verdict>> {
+  var ways = List<List<Verdict>>()
+  for at, member in members {
+    for said in options(member) {
+      if said is :nothing { continue }
+      var later = copy members
+      later[at] = if said is :accept { :accept } else { :reject }
+      ways.push(later)
+    }
+  }
+
+  ways
+}
+
 // False is 0, unknown is 1 and true is 2.
 fn truth(condition: Condition<Question>, facts: Facts) -> Int {
   match condition {
@@ -121,7 +153,8 @@ fn rule_row(rule: Rule<Question, Int>, facts: Facts) -> Row {
 
 fn group_rows(group: Group<Question, Int>, facts: Facts) -> List<Row> {
   members = group.members.map(member => rows(member, facts))
-  verdict = group_verdict(group.method, members.map(member => member[0].verdict))
+  verdicts = members.map(member => member[0].verdict)
+  verdict = verdict_with_fallback(group.method, group.fallback, verdicts)
   clashes = group.method is :exactly_one
     and members.count(member => member[0].verdict is :accept | :reject) >= 2
 
@@ -244,6 +277,34 @@ test "every small nested policy agrees with the model" {
   }
 }
 
+test "every small nested policy with fallbacks agrees with the model" {
+  set_time_limit(120s)
+  fallbacks: List<Effect?> = [none, :accept, :reject]
+  outer = Group<Question, Int> {
+    name: "outer",
+    method: each(Method.all),
+    members: [],
+    fallback: each(fallbacks),
+  }
+
+  inner = Group<Question, Int> {
+    name: "inner",
+    method: each(Method.all),
+    members: [],
+    fallback: each(fallbacks),
+  }
+
+  facts = Map.of_pairs([(Question.signed, true), (Question.large, false)])
+  for a in every_rule(1) {
+    for b in every_rule(2) {
+      for c in every_rule(3) {
+        nested: Sample = :group(Group { ..inner, members: [a, b] })
+        expect_agreement(:group(Group { ..outer, members: [nested, c] }), facts)
+      }
+    }
+  }
+}
+
 fn shuffled(policy: Sample) -> Sample {
   :group(group) = policy else return policy
   var members = group.members.map(member => shuffled(member))
@@ -251,7 +312,7 @@ fn shuffled(policy: Sample) -> Sample {
     for at in 1..members.size { members.swap(at, Sim.below(at + 1)) }
   }
 
-  :group(Group { name: group.name, method: group.method, members })
+  :group(Group { ..group, members })
 }
 
 test "reordering changes nothing but the order of the duties and the missing facts" (

@@ -1,9 +1,8 @@
 // What a decision says is still open, and gathering only that. A fact is a letter, and a duty is a
 // word.
 
-import verdicts { Condition, Decision, Effect, Group, Method, Policy, Rule }
-
-type Sample = Policy<Text, Text>
+import verdicts { Condition, Effect, Group, Method, Rule }
+import ./helpers { Sample, gathered, given, pending }
 
 fn rule(name: Str, effect: Effect, take when: Condition<Text>, take duties: List<Text>) -> Sample {
   :rule(Rule { name, effect, when, duties })
@@ -11,17 +10,6 @@ fn rule(name: Str, effect: Effect, take when: Condition<Text>, take duties: List
 
 fn group(method: Method, take members: List<Sample>) -> Sample {
   :group(Group { name: "group", method, members })
-}
-
-fn given(true_facts: Str, false_facts: Str = "") -> Map<Text, Bool> {
-  var facts = Map<Text, Bool>()
-  for fact in true_facts.words() { facts[fact] = true }
-  for fact in false_facts.words() { facts[fact] = false }
-  facts
-}
-
-fn pending(decision: Decision<Text, Text>) -> List<Text> {
-  decision.pending.map(entry => "{entry.duty}, {entry.rule}, {entry.effect}")
 }
 
 test "an accept says which duty one more fact would add" {
@@ -136,21 +124,6 @@ fn claims_policy() -> Sample {
     rule("signed", :accept, :fact("d"), ["record"]),
     rule("expired", :reject, :fact("e"), []),
   ])
-}
-
-// Returns the facts that were asked about, and what was gathered.
-fn gathered(
-  policy: Sample,
-  facts: Map<Text, Bool>,
-  answers: Map<Text, Bool>,
-) -> (Text, Map<Text, Bool>) {
-  var asked = List<Text>()
-  found = policy.gather_needed_facts(facts, fact => {
-    asked.push(fact)
-    answers.get(fact)
-  })
-
-  (asked.join(" "), found)
 }
 
 test "gathering stops once nothing is needed" {

@@ -1,0 +1,126 @@
+// Groups that fall back on accept or reject. A fact is a letter, and a duty is a word.
+
+import verdicts { Effect, Group, Method, Rule }
+import ./helpers { Sample, gathered, given, pending }
+
+fn rule(name: Str, effect: Effect, fact: Str, take duties: List<Text> = []) -> Sample {
+  :rule(Rule { name, effect, when: :fact(fact), duties })
+}
+
+fn group(name: Str, method: Method, fallback: Effect?, take members: List<Sample>) -> Sample {
+  :group(Group { name, method, members, fallback })
+}
+
+fn release() -> Sample {
+  group("release", :rejection_first, :accept, [rule("embargo", :reject, "e", ["legal"])])
+}
+
+test "a group falls back when its rules are silent" {
+  decision = release().decide(given("", "e"))
+  expect decision.verdict == :accept and decision.duties == [] and decision.missing == []
+  expect pending(decision) == [] and decision.needed == []
+}
+
+test "a rule that applies comes before the fallback" {
+  decision = release().decide(given("e"))
+  expect decision.verdict == :reject and decision.duties == ["legal"]
+}
+
+test "an empty group gives its fallback, and no duties" {
+  method = each(Method.all)
+  fallbacks: List<Effect?> = [:accept, :reject, none]
+  decisions = fallbacks.map(fallback => group("empty", method, fallback, []).decide(given("")))
+  expect decisions.map(decision => decision.verdict) == [:accept, :reject, :not_applicable]
+  expect decisions.all(decision => decision.duties == [])
+}
+
+test "a fallback reject overrules another team's accept, and blocks its duties" {
+  policy = group("top", :rejection_first, none, [
+    rule("signed", :accept, "s", ["record"]),
+    rule("export", :accept, "x", ["customs"]),
+    group("licence", :acceptance_first, :reject, [rule("open", :accept, "o", ["credit"])]),
+  ])
+  closed = policy.decide(given("s", "o"))
+  expect closed.verdict == :reject and closed.duties == [] and closed.missing == ["x"]
+  expect pending(closed) == [] and closed.needed == []
+
+  open = policy.decide(given("s o"))
+  expect open.verdict == :accept and open.duties == ["record", "credit"]
+  expect pending(open) == ["customs, export, accept"] and open.needed == ["x"]
+}
+
+test "a fallback wins a first-applicable group" {
+  policy = group("top", :first_applicable, none, [
+    group("storage", :first_applicable, :accept, [rule("size", :reject, "b", ["warn"])]),
+    rule("late", :reject, "z", ["notify"]),
+  ])
+  decision = policy.decide(given("", "b"))
+  expect decision.verdict == :accept and decision.duties == [] and decision.missing == ["z"]
+  expect pending(decision) == [] and decision.needed == []
+  expect gathered(policy, given("", "b"), given("z")) == ("", given("", "b"))
+}
+
+test "a fallback counts as a member that applies in an exactly-one group" {
+  policy = group("route", :exactly_one, :reject, [
+    :rule(Rule { name: "first", effect: :accept, when: :always, duties: ["one"] }),
+    group("rest", :rejection_first, :accept, []),
+  ])
+  decision = policy.decide(given(""))
+  expect decision.verdict == :undetermined(:might_do_either) and decision.duties == []
+  expect pending(decision) == [] and decision.needed == []
+}
+
+test "an inner fallback can be overruled by a rule, but not by an outer fallback" {
+  policy = group("entry", :acceptance_first, :accept, [
+    rule("waiver", :accept, "w", ["log"]),
+    group("checks", :rejection_first, :reject, [rule("signed", :accept, "s", ["record"])]),
+  ])
+  waived = policy.decide(given("w", "s"))
+  expect waived.verdict == :accept and waived.duties == ["log"]
+
+  refused = policy.decide(given("", "w s"))
+  expect refused.verdict == :reject and refused.duties == []
+}
+
+test "a fallback doesn't accept while an embargo can't be checked" {
+  decision = release().decide(given(""))
+  expect decision.verdict == :undetermined(:might_do_either)
+  expect pending(decision) == ["legal, embargo, reject"] and decision.needed == ["e"]
+  expect gathered(release(), given(""), given("e")) == ("e", given("e"))
+}
+
+test "a fallback that may yet reject keeps the top from accepting" {
+  policy = group("top", :rejection_first, none, [
+    rule("signed", :accept, "s"),
+    group("licence", each(Method.all), :reject, [rule("open", :accept, "o")]),
+  ])
+  decision = policy.decide(given("s"))
+  expect decision.verdict == :undetermined(:might_do_either) and decision.needed == ["o"]
+}
+
+test "a group falls back past rules that could only agree, and needs just those with duties" {
+  effect = each(Effect.all)
+  policy = group("top", each(Method.rejection_first, Method.acceptance_first), effect, [
+    rule("idle", effect, "a"),
+    rule("owing", effect, "b", ["log"]),
+  ])
+  decision = policy.decide(given(""))
+  expect decision.verdict == effect.verdict() and decision.duties == []
+  expect pending(decision) == ["log, owing, {effect}"] and decision.needed == ["b"]
+  expect gathered(policy, given(""), given("a b")) == ("b", given("b"))
+}
+
+test "a first-applicable group doesn't give a fallback that one more fact would take back" {
+  policy =
+    group("top", :first_applicable, :accept, [rule("one", :accept, "a"), rule("two", :accept, "b")])
+  expect policy.decide(given("")).verdict == :undetermined(:might_accept)
+  expect policy.decide(given("b")).verdict == :undetermined(:might_accept)
+  expect policy.decide(given("", "a")).verdict == :accept
+  expect gathered(policy, given(""), given("b", "a")) == ("a", given("", "a"))
+}
+
+test "a fallback doesn't hide a conflict below it" {
+  clash = group("clash", :exactly_one, none, [rule("one", :accept, "a"), rule("two", :reject, "a")])
+  decision = group("top", each(Method.all), each(Effect.all), [clash]).decide(given("a"))
+  expect decision.verdict == :undetermined(:might_do_either) and decision.needed == []
+}

@@ -1,0 +1,31 @@
+// Helpers for tests in which a fact is a letter, and a duty is a word.
+
+import verdicts { Decision, Policy }
+
+pub type Sample = Policy<Text, Text>
+
+pub fn given(true_facts: Str, false_facts: Str = "") -> Map<Text, Bool> {
+  var facts = Map<Text, Bool>()
+  for fact in true_facts.words() { facts[fact] = true }
+  for fact in false_facts.words() { facts[fact] = false }
+  facts
+}
+
+pub fn pending(decision: Decision<Text, Text>) -> List<Text> {
+  decision.pending.map(entry => "{entry.duty}, {entry.rule}, {entry.effect}")
+}
+
+// Returns the facts that were asked about, and what was gathered.
+pub fn gathered(
+  policy: Sample,
+  facts: Map<Text, Bool>,
+  answers: Map<Text, Bool>,
+) -> (Text, Map<Text, Bool>) {
+  var asked = List<Text>()
+  found = policy.gather_needed_facts(facts, fact => {
+    asked.push(fact)
+    answers.get(fact)
+  })
+
+  (asked.join(" "), found)
+}
