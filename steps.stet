@@ -14,6 +14,8 @@ pub data Step<Fact> {
   // Whether this accept or reject carried all the way to the top.
   carried: Bool,
   kind: StepKind<Fact>,
+  // Whether this is a group that gave its fallback as its verdict.
+  fell_back: Bool = false,
 }
 
 // A rule lists the facts that kept it from being evaluated, once each. A conflict is an exactly-one
@@ -27,10 +29,11 @@ pub fn Step.line<Fact: Shown>(self) -> Text {
 
   label = indent_for(@depth) + shown_name(@name)
   said = verdict_words(@verdict) + if @carried { ", carried" } else { "" }
+  cause = if @fell_back { ", by fallback" } else { "" }
   line = match @kind {
     :rule([]) => "{label}: {said}"
     :rule(missing) => "{label}: {said}, missing {missing.map(fact => "{fact}").join(", ")}"
-    :group(method) => "{label} [{method_words(method)}]: {said}"
+    :group(method) => "{label} [{method_words(method)}]: {said}{cause}"
     :conflict => "{label} [{method_words(:exactly_one)}]: {said}, several members apply"
   }
 

@@ -17,6 +17,7 @@ const pieces: List<Text> = [
   ":",
   ": accept",
   ", carried",
+  ", by fallback",
   "[",
   "]",
   " [exactly one]",
@@ -62,9 +63,10 @@ test "a line gives back its step's depth, name and verdict, whatever the name" (
   verdict: Verdict,
   carried: Bool,
   kind: StepKind<Int>,
+  fell_back: Bool,
 ) {
   name = choices.first_items(4).map(choice => pieces[Int(choice) % pieces.size]).join("")
-  step = Step { name, depth, verdict, carried, kind }
+  step = Step { name, depth, verdict, carried, kind, fell_back }
   plain = Step { ..step, name: "x", depth: 0 }.line()
   expect reading_of(step.line()) == Reading { depth, name, rest: plain[1..] }
 }

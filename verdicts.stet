@@ -11,7 +11,8 @@ part meaning, tracing, open, proofs/outcomes
 
 import ./agenda { Agenda }
 import ./combining {
-  blocked, blocks, combined, conclude, has_conflict, is_conflict, swaying, sways, winners, wins,
+  blocked, blocks, combined, conclude, falls_back, has_conflict, is_conflict, swaying, sways,
+  winners, wins,
 }
 import ./conditions
 import ./steps
@@ -409,10 +410,11 @@ fn collect_steps<Fact: Key + Copy + Owned, Duty: Copy + Owned>(
   match source {
     :rule(_, _, lacking) =>
       trace.push(Step { name, depth, verdict, carried, kind: :rule(Set.of(lacking).keys()) })
-    :group(method, _, members) => {
+    :group(method, fallback, members) => {
       verdicts = members.map(member => member.verdict)
       kind: StepKind<Fact> = if is_conflict(method, verdicts) { :conflict } else { :group(method) }
-      trace.push(Step { name, depth, verdict, carried, kind })
+      fell_back = falls_back(method, fallback, verdicts)
+      trace.push(Step { name, depth, verdict, carried, kind, fell_back })
 
       spec parts = members_of(policy)
       spec own = [Place { policy, depth, carried }]

@@ -19,11 +19,17 @@ test "a group falls back when its rules are silent" {
   decision = release().decide(given("", "e"))
   expect decision.verdict == :accept and decision.duties == [] and decision.missing == []
   expect pending(decision) == [] and decision.needed == []
+  expect decision.trace.map(step => step.fell_back) == [true, false]
+  expect decision.explain() == """
+    release [rejection first]: accept, carried, by fallback
+      embargo: not applicable
+    """
 }
 
 test "a rule that applies comes before the fallback" {
   decision = release().decide(given("e"))
   expect decision.verdict == :reject and decision.duties == ["legal"]
+  expect decision.explain().lines()[0] == "release [rejection first]: reject, carried"
 }
 
 test "an empty group gives its fallback, and no duties" {
@@ -68,6 +74,11 @@ test "a fallback counts as a member that applies in an exactly-one group" {
   decision = policy.decide(given(""))
   expect decision.verdict == :undetermined(:might_do_either) and decision.duties == []
   expect pending(decision) == [] and decision.needed == []
+  expect decision.explain() == """
+    route [exactly one]: undetermined (might accept or reject), several members apply
+      first: accept
+      rest [rejection first]: accept, by fallback
+    """
 }
 
 test "an inner fallback can be overruled by a rule, but not by an outer fallback" {
@@ -77,15 +88,24 @@ test "an inner fallback can be overruled by a rule, but not by an outer fallback
   ])
   waived = policy.decide(given("w", "s"))
   expect waived.verdict == :accept and waived.duties == ["log"]
+  expect waived.explain().lines()[2] == "  checks [rejection first]: reject, by fallback"
 
   refused = policy.decide(given("", "w s"))
   expect refused.verdict == :reject and refused.duties == []
+  expect refused.explain() == """
+    entry [acceptance first]: reject, carried
+      waiver: not applicable
+      checks [rejection first]: reject, carried, by fallback
+        signed: not applicable
+    """
 }
 
 test "a fallback doesn't accept while an embargo can't be checked" {
   decision = release().decide(given(""))
   expect decision.verdict == :undetermined(:might_do_either)
   expect pending(decision) == ["legal, embargo, reject"] and decision.needed == ["e"]
+  expect decision.trace[0].line()
+    == "release [rejection first]: undetermined (might accept or reject)"
   expect gathered(release(), given(""), given("e")) == ("e", given("e"))
 }
 
@@ -107,6 +127,7 @@ test "a group falls back past rules that could only agree, and needs just those 
   decision = policy.decide(given(""))
   expect decision.verdict == effect.verdict() and decision.duties == []
   expect pending(decision) == ["log, owing, {effect}"] and decision.needed == ["b"]
+  expect decision.trace[0].fell_back
   expect gathered(policy, given(""), given("a b")) == ("b", given("b"))
 }
 

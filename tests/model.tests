@@ -120,6 +120,7 @@ data Row {
   duties: List<Int> = [],
   gaps: List<Question> = [],
   clashes: Bool = false,
+  fell_back: Bool = false,
   // A group has no effect.
   effect: Effect? = none,
   blocked: Bool = false,
@@ -157,9 +158,10 @@ fn group_rows(group: Group<Question, Int>, facts: Facts) -> List<Row> {
   verdict = verdict_with_fallback(group.method, group.fallback, verdicts)
   clashes = group.method is :exactly_one
     and members.count(member => member[0].verdict is :accept | :reject) >= 2
+  fell_back = verdict is :accept | :reject and not verdicts.has(verdict)
 
   var found: List<Row> = [
-    Row { name: group.name, verdict, carried: verdict is :accept | :reject, clashes },
+    Row { name: group.name, verdict, carried: verdict is :accept | :reject, clashes, fell_back },
   ]
   var is_open = true
   for at, member in members {
@@ -235,6 +237,7 @@ fn expect_agreement(policy: Sample, facts: Facts) {
     expect step.name == row.name and step.depth == row.depth
     expect step.verdict == row.verdict and step.carried == row.carried
     expect (step.kind is :conflict) == row.clashes
+    expect step.fell_back == row.fell_back
     if step.kind is :rule(missing) { expect missing == without_repeats(row.gaps) }
   }
 }
@@ -425,6 +428,7 @@ test "the text has one line for each step, which says what the model does" (
   for at, row in model {
     var ending = ": {words(row.verdict)}"
     if row.carried { ending += ", carried" }
+    if row.fell_back { ending += ", by fallback" }
     if row.clashes { ending += ", several members apply" }
     if not row.gaps.is_empty() {
       ending += ", missing {without_repeats(row.gaps).map(gap => gap.name).join(", ")}"
