@@ -76,10 +76,40 @@ fn check_deep_gathering(levels: Size) {
   check_gathering(:rule(Rule { name: "deep", effect: :accept, when }), levels)
 }
 
+// Each rule is in a group that falls back on reject, so only a true fact gives an accept.
+fn check_fallbacks(count: Size, levels: Size) {
+  members = List.filled_by(count, number => rule(number))
+  check_falling_back(
+    :group(Group { name: "wide", method: :acceptance_first, members, fallback: :reject }),
+    count,
+  )
+
+  var policy = rule(0)
+  for level in 1..levels {
+    policy = :group(Group {
+      name: "deep",
+      method: :acceptance_first,
+      members: [policy, rule(level)],
+      fallback: :reject,
+    })
+  }
+
+  check_falling_back(policy, levels)
+}
+
+fn check_falling_back(policy: Sample, count: Size) {
+  check_gathering(policy, count)
+
+  decision = policy.decide(policy.gather_facts(_ => false))
+  if decision.verdict is not :reject or not decision.duties.is_empty() { panic("wrong decision") }
+  if decision.explain().count(", by fallback") != 1 { panic("wrong text") }
+}
+
 fn main() {
   check_wide(1_000_000)
   check_deep(100_000)
   check_deep_condition(100_000)
   check_wide_gathering(1_000_000)
   check_deep_gathering(100_000)
+  check_fallbacks(1_000_000, 100_000)
 }

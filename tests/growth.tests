@@ -40,6 +40,7 @@ test "a rule's name isn't copied for each of its pending duties" {
 data Layer {
   join: Join,
   method: Method,
+  fallback: Effect?,
   effect: Effect,
   answer: Answer,
   // Whether the new part goes ahead of what has been grown so far.
@@ -68,7 +69,7 @@ fn Layer.rule(self, take when: Condition<Int>) -> Sample {
 }
 
 fn Layer.group(self, take members: List<Sample>) -> Sample {
-  :group(Group { name: "group", method: @method, members })
+  :group(Group { name: "group", method: @method, members, fallback: @fallback })
 }
 
 fn layer_at(layers: Layers, level: Int) -> Layer { layers[level % layers.size] }
@@ -140,9 +141,11 @@ test "gathering what's needed is in proportion to the policy, whatever its shape
 
 // In one of these orders, each fact gives a first-applicable group a new first accept.
 test "gathering is in proportion when every answer changes the group" {
+  fallbacks: List<Effect?> = [none, :accept, :reject]
   layer = Layer {
     join: :all_of,
     method: each(Method.all),
+    fallback: each(fallbacks),
     effect: :accept,
     answer: :holds,
     is_ahead: true,
