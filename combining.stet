@@ -42,6 +42,9 @@ pub fn Verdict.might_reject(self) -> Bool {
 pub fn conclude(method: Method, fallback: Effect?, members: [Verdict]) -> Verdict {
   claim result == concluded(method, fallback, members)
 
+  // A group with no fallback goes by its method alone.
+  claim if fallback is none { result == combined(method, members) }
+
   verdict = combine(method, members)
   effect = fallback else return verdict
   if falls_back(method, fallback, members) { return effect.verdict() }
@@ -142,7 +145,7 @@ pub table is_blocker(method: Method, member: Verdict, effect: Effect) -> Bool {
 // Says of each member whether settling it could change the group's verdict.
 pub fn swaying(method: Method, fallback: Effect?, members: [Verdict]) -> List<Bool> {
   claim result.size == members.size
-  claim every at in 0..members.size { result[at] == sways(method, members, at) }
+  claim every at in 0..members.size { result[at] == sways(method, fallback, members, at) }
 
   is_open =
     conclude(method, fallback, members) is :undetermined(_) and not is_conflict(method, members)
@@ -308,10 +311,10 @@ pub spec fn blocks(method: Method, members: [Verdict], at: Int, effect: Effect) 
 }
 
 // Whether a member and its group are both undetermined, and that counts.
-pub spec fn sways(method: Method, members: [Verdict], at: Int) -> Bool {
+pub spec fn sways(method: Method, fallback: Effect?, members: [Verdict], at: Int) -> Bool {
   0 <= at < members.size
     and members[at] is :undetermined(_)
-    and combined(method, members) is :undetermined(_)
+    and concluded(method, fallback, members) is :undetermined(_)
     and not has_conflict(method, members)
     and (method is not :first_applicable
       or every earlier in 0..at { members[earlier] is not (:accept | :reject) })

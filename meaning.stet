@@ -16,7 +16,11 @@ pub spec fn verdict_of<Fact: Key + Copy + Owned, Duty: Copy + Owned>(
       (none, :accept) => :undetermined(:might_accept)
       (none, :reject) => :undetermined(:might_reject)
     }
-    :group(group) => combined(group.method, group.members.map(member => verdict_of(member, facts)))
+    :group(group) => concluded(
+      group.method,
+      group.fallback,
+      group.members.map(member => verdict_of(member, facts)),
+    )
   }
 }
 

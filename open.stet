@@ -48,7 +48,7 @@ internal spec fn needs<Fact: Key + Copy + Owned, Duty: Copy + Owned>(
     :group(group) => {
       verdicts = group.members.map(member => verdict_of(member, facts))
       any at in 0..group.members.size {
-        member_matters(group.method, group.members, facts, standing, at)
+        member_matters(group.method, group.fallback, group.members, facts, standing, at)
           and needs(
             group.members[at],
             facts,
@@ -63,6 +63,7 @@ internal spec fn needs<Fact: Key + Copy + Owned, Duty: Copy + Owned>(
 // Whether a member matters, if its group does. The standing is the group's own.
 internal spec fn member_matters<Fact: Key + Copy + Owned, Duty: Copy + Owned>(
   method: Method,
+  fallback: Effect?,
   members: [Policy<Fact, Duty>],
   facts: Map<Fact, Bool>,
   standing: Standing,
@@ -70,7 +71,7 @@ internal spec fn member_matters<Fact: Key + Copy + Owned, Duty: Copy + Owned>(
 ) -> Bool {
   verdicts = members.map(member => verdict_of(member, facts))
   0 <= at < members.size
-    and (sways(method, verdicts, at)
+    and (sways(method, fallback, verdicts, at)
       or pending_of(members[at], facts, member_standing(standing, method, verdicts, at)).size > 0)
 }
 

@@ -3,7 +3,7 @@
 
 part proofs/laws, proofs/open
 
-import ./combining { blocks, cannot_accept, cannot_reject, combined, sways, wins }
+import ./combining { blocks, cannot_accept, cannot_reject, combined, concluded, sways, wins }
 import ./conditions { answer, awaits }
 import ./verdicts {
   Condition, Effect, Group, Method, PendingDuty, Place, Policy, Standing, Step, Verdict, ask,
@@ -15,8 +15,8 @@ import ./verdicts {
 pub type Sample = Policy<Int, Int>
 pub type Facts = Map<Int, Bool>
 
-// A rule that might have rejected never lets a rejection-first group accept, however deep it is and
-// whatever groups it's in, unless one of them overrules it with a certain accept.
+// A rule or a fallback that might have rejected never lets a rejection-first group accept, however
+// deep it is and whatever groups it's in, unless one of them overrules it with a certain accept.
 pub proof fn possible_rejection_blocks(policy: Sample, facts: Facts) {
   require has_possible_rejection(policy, facts)
 
@@ -27,14 +27,20 @@ pub proof fn possible_rejection_blocks(policy: Sample, facts: Facts) {
   rejection_is_passed_up(policy, facts)
 }
 
-// Whether a policy has a rejecting rule that isn't known not to apply, and isn't overruled.
+// Whether a policy has a rejecting rule or fallback that isn't known not to apply, and isn't
+// overruled.
 pub spec fn has_possible_rejection(policy: Sample, facts: Facts) -> Bool {
   match policy {
     :rule(rule) => rule.effect is :reject and answer(rule.when, facts) != some(false)
-    :group(group) => any at in 0..group.members.size {
-      has_possible_rejection(group.members[at], facts) and not overrules(group, at, facts)
-    }
+    :group(group) => (group.fallback is some(:reject) and not has_decisive_member(group, facts))
+      or any at in 0..group.members.size {
+        has_possible_rejection(group.members[at], facts) and not overrules(group, at, facts)
+      }
   }
+}
+
+pub spec fn has_decisive_member(group: Group<Int, Int>, facts: Facts) -> Bool {
+  any member in group.members { verdict_of(member, facts) is :accept | :reject }
 }
 
 // Whether a group would disregard a rejection from the member at this position.
@@ -49,7 +55,7 @@ pub spec fn overrules(group: Group<Int, Int>, at: Int, facts: Facts) -> Bool {
 }
 
 // The other way round, a verdict only rejects, or says that it might have, because of such a rule
-// or of members that overlap in an exactly-one group.
+// or fallback, or of members that overlap in an exactly-one group.
 pub proof fn rejection_has_a_cause(policy: Sample, facts: Facts) {
   require not has_possible_rejection(policy, facts), not has_overlap(policy, facts)
 
@@ -90,7 +96,8 @@ pub proof fn order_is_ignored(a: Sample, b: Sample, facts: Facts) {
 pub spec fn is_reordering(a: Sample, b: Sample) -> Bool {
   :group(left) = a else return identical(a, b)
   :group(right) = b else return false
-  if left.method != right.method or left.members.size != right.members.size { return false }
+  if left.method != right.method or left.fallback != right.fallback { return false }
+  if left.members.size != right.members.size { return false }
 
   (left.method is :rejection_first | :acceptance_first
       and is_permutation(left.members, right.members))
@@ -120,6 +127,62 @@ pub spec fn narrows(late: Verdict, early: Verdict) -> Bool {
     :undetermined(:might_reject) => cannot_accept(late)
     :undetermined(:might_do_either) => true
   }
+}
+
+// A group with a fallback is never not applicable, and gives the fallback if all its members are.
+pub proof fn fallback_breaks_silence(group: Group<Int, Int>, facts: Facts) {
+  require group.fallback is not none
+
+  claim if Sample.group(group).decide(facts) returns decision {
+    decision.verdict is not :not_applicable
+  }
+
+  claim if Sample.group(group).decide(facts) returns decision {
+    if every member in group.members { verdict_of(member, facts) is :not_applicable } {
+      (group.fallback, decision.verdict) is (some(:accept), :accept) | (some(:reject), :reject)
+    }
+  }
+}
+
+// A group's fallback never changes its duties, nor its verdict if a member accepts or rejects.
+pub proof fn members_come_before_fallback(group: Group<Int, Int>, facts: Facts) {
+  claim if Sample.group(group).decide(facts) returns decision {
+    if Sample.group(Group { ..group, fallback: none }).decide(facts) returns plain {
+      decision.duties == plain.duties
+        and (decision.verdict == plain.verdict or not has_decisive_member(group, facts))
+    }
+  }
+}
+
+// If no member accepts or rejects, a group gives its fallback exactly when no member could take
+// that back, by turning out to do what it said it might.
+pub proof fn fallback_is_withheld_only_if_a_guess(
+  method: Method,
+  fallback: Effect,
+  members: [Verdict],
+) {
+  require not members.has(:accept), not members.has(:reject)
+
+  claim (concluded(method, fallback, members) == fallback.verdict())
+      == every at in 0..members.size {
+        keeps_fallback(method, fallback, members, at, :accept)
+          and keeps_fallback(method, fallback, members, at, :reject)
+      } by {
+    cases method
+  }
+}
+
+// Whether the member at this position can't come to say this, or the group would then still agree
+// with its fallback.
+pub spec fn keeps_fallback(
+  method: Method,
+  fallback: Effect,
+  members: [Verdict],
+  at: Int,
+  said: Verdict,
+) -> Bool {
+  if not (0 <= at < members.size and narrows(said, members[at])) { return true }
+  concluded(method, fallback, members[..at] + [said] + members[at + 1..]) == fallback.verdict()
 }
 
 // A duty is returned exactly when its rule applied, and its verdict carried all the way to the top.

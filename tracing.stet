@@ -69,12 +69,18 @@ pub spec fn describes<Fact: Key + Copy + Owned, Duty: Copy + Owned>(
     and step.verdict == verdict_of(place.policy, facts)
     and match place.policy {
       :rule(rule) => step.name == rule.name
+        and not step.fell_back
         and step.kind is :rule(missing)
         and missing.all_distinct(fact => fact)
         and every fact: Fact {
           missing.has(fact) == conditions.awaits(rule.when, facts, fact)
         }
       :group(group) => step.name == group.name
+        and step.fell_back == uses_fallback(
+          group.method,
+          group.fallback,
+          group.members.map(member => verdict_of(member, facts)),
+        )
         and if has_conflict(group.method, group.members.map(member => verdict_of(member, facts))) {
           step.kind is :conflict
         } else {

@@ -11,8 +11,8 @@ part meaning, tracing, open, proofs/outcomes
 
 import ./agenda { Agenda }
 import ./combining {
-  blocked, blocks, combined, conclude, falls_back, has_conflict, is_conflict, swaying, sways,
-  winners, wins,
+  blocked, blocks, conclude, concluded, falls_back, has_conflict, is_conflict, swaying, sways,
+  uses_fallback, winners, wins,
 }
 import ./conditions
 import ./steps
@@ -341,7 +341,7 @@ fn collect_open<Fact: Key + Copy + Owned, Duty: Copy + Owned>(
         invariant every fact: Fact {
           needed.has(fact)
             == ((old needed).has(fact) or any done in 0..at {
-              member_matters(method, parts, facts, standing, done)
+              member_matters(method, fallback, parts, facts, standing, done)
                 and needs(
                   parts[done],
                   facts,

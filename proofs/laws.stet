@@ -57,7 +57,7 @@ proof fn reordering_keeps_verdict(a: Sample, b: Sample, facts: Facts) {
         and is_permutation(left.members, right.members) {
       // The members' verdicts are reordered just as the members are.
       permutation_map(left.members, right.members, member => verdict_of(member, facts))
-      combining_ignores_order(left.method, before, after)
+      combining_ignores_order(left.method, left.fallback, before, after)
     } else {
       prove every at in 0..before.size { before[at] == after[at] } by {
         reordering_keeps_verdict(left.members[at], right.members[at], facts)
@@ -66,10 +66,10 @@ proof fn reordering_keeps_verdict(a: Sample, b: Sample, facts: Facts) {
   }
 }
 
-proof fn combining_ignores_order(method: Method, a: [Verdict], b: [Verdict]) {
+proof fn combining_ignores_order(method: Method, fallback: Effect?, a: [Verdict], b: [Verdict]) {
   require method is :rejection_first | :acceptance_first, is_permutation(a, b)
 
-  claim combined(method, a) == combined(method, b)
+  claim concluded(method, fallback, a) == concluded(method, fallback, b)
 }
 
 proof fn verdict_narrows(policy: Sample, facts: Facts, more: Facts) {
@@ -86,7 +86,7 @@ proof fn verdict_narrows(policy: Sample, facts: Facts, more: Facts) {
         verdict_narrows(group.members[at], facts, more)
       }
 
-      combining_narrows(group.method, late, early)
+      concluding_narrows(group.method, group.fallback, late, early)
     }
   }
 }
@@ -107,6 +107,17 @@ proof fn answer_is_kept(condition: Condition<Int>, facts: Facts, more: Facts) {
       }
     }
   }
+}
+
+proof fn concluding_narrows(method: Method, fallback: Effect?, late: [Verdict], early: [Verdict]) {
+  require late.size == early.size
+  require every at in 0..early.size { narrows(late[at], early[at]) }
+
+  claim narrows(concluded(method, fallback, late), concluded(method, fallback, early)) by {
+    cases method
+  }
+
+  combining_narrows(method, late, early)
 }
 
 proof fn combining_narrows(method: Method, late: [Verdict], early: [Verdict]) {
@@ -154,13 +165,16 @@ proof fn places_give_duties(policy: Sample, facts: Facts, depth: Int, carried: B
   }
 
   if policy is :group(group) {
-    first_places_give_duties(group.members.size, group.method, group.members, facts, depth, carried)
+    first_places_give_duties(
+      group.members.size, group.method, group.fallback, group.members, facts, depth, carried,
+    )
   }
 }
 
 proof fn first_places_give_duties(
   count: Int,
   method: Method,
+  fallback: Effect?,
   members: [Sample],
   facts: Facts,
   depth: Int,
@@ -173,11 +187,12 @@ proof fn first_places_give_duties(
   claim carried_duties(places)
     == if carried { duties_of_first(count, method, members, facts) } else { [] }
   claim every place in places {
-    not place.carried or (carried and verdict_of(place.policy, facts) == combined(method, verdicts))
+    not place.carried
+      or (carried and verdict_of(place.policy, facts) == concluded(method, fallback, verdicts))
   }
 
   if count > 0 {
-    first_places_give_duties(count - 1, method, members, facts, depth, carried)
+    first_places_give_duties(count - 1, method, fallback, members, facts, depth, carried)
     places_give_duties(
       members[count - 1],
       facts,

@@ -22,6 +22,7 @@ spec fn comes_to_carry(
 // A member that wins in the end was never blocked, and one that has won goes on winning.
 proof fn winning_is_foreseen(
   method: Method,
+  fallback: Effect?,
   late: [Verdict],
   early: [Verdict],
   at: Int,
@@ -29,7 +30,7 @@ proof fn winning_is_foreseen(
 ) {
   require late.size == early.size
   require every other in 0..early.size { narrows(late[other], early[other]) }
-  require combined(method, late) == effect.verdict()
+  require concluded(method, fallback, late) == effect.verdict()
 
   claim if wins(method, late, at) { not blocks(method, early, at, effect) }
   claim if wins(method, early, at) { wins(method, late, at) }
@@ -63,7 +64,8 @@ proof fn duty_is_foreseen(
   match policy {
     :rule(rule) => answer_is_kept(rule.when, facts, more)
     :group(group) => first_duties_are_foreseen(
-      group.members.size, group.method, group.members, facts, more, standing, effect, duty,
+      group.members.size, group.method, group.fallback, group.members, facts, more, standing,
+      effect, duty,
     )
   }
 }
@@ -71,6 +73,7 @@ proof fn duty_is_foreseen(
 proof fn first_duties_are_foreseen(
   count: Int,
   method: Method,
+  fallback: Effect?,
   members: [Sample],
   facts: Facts,
   more: Facts,
@@ -79,7 +82,7 @@ proof fn first_duties_are_foreseen(
   duty: Int,
 ) {
   require 0 <= count <= members.size, extends(more, facts), not blocks_effect(standing, effect)
-  require combined(method, verdicts_of(members, more)) == effect.verdict()
+  require concluded(method, fallback, verdicts_of(members, more)) == effect.verdict()
 
   claim if duties_of_first(count, method, members, more).has(duty) {
     (standing.carried and duties_of_first(count, method, members, facts).has(duty))
@@ -94,9 +97,9 @@ proof fn first_duties_are_foreseen(
     spec last = count - 1
     spec early = verdicts_of(members, facts)
     spec late = verdicts_of(members, more)
-    first_duties_are_foreseen(last, method, members, facts, more, standing, effect, duty)
+    first_duties_are_foreseen(last, method, fallback, members, facts, more, standing, effect, duty)
     members_narrow(members, facts, more)
-    winning_is_foreseen(method, late, early, last, effect)
+    winning_is_foreseen(method, fallback, late, early, last, effect)
     if wins(method, late, last) {
       duty_is_foreseen(
         members[last],
@@ -153,7 +156,7 @@ proof fn verdict_stays(policy: Sample, facts: Facts, more: Facts, standing: Stan
       spec late = verdicts_of(group.members, more)
       members_narrow(group.members, facts, more)
       prove every at in 0..early.size {
-        if sways(group.method, early, at) { late[at] == early[at] }
+        if sways(group.method, group.fallback, early, at) { late[at] == early[at] }
       } by {
         verdict_stays(
           group.members[at],
@@ -163,7 +166,7 @@ proof fn verdict_stays(policy: Sample, facts: Facts, more: Facts, standing: Stan
         )
       }
 
-      combining_stays(group.method, late, early)
+      combining_stays(group.method, group.fallback, late, early)
     }
   }
 }
@@ -178,7 +181,7 @@ proof fn member_learns_nothing(
   require learns_nothing_needed(policy, facts, more, standing)
 
   claim if policy is :group(group)
-      and member_matters(group.method, group.members, facts, standing, at) {
+      and member_matters(group.method, group.fallback, group.members, facts, standing, at) {
     learns_nothing_needed(
       group.members[at],
       facts,
@@ -211,16 +214,16 @@ proof fn answer_stays(condition: Condition<Int>, facts: Facts, more: Facts) {
   }
 }
 
-proof fn combining_stays(method: Method, late: [Verdict], early: [Verdict]) {
+proof fn combining_stays(method: Method, fallback: Effect?, late: [Verdict], early: [Verdict]) {
   require late.size == early.size
   require every at in 0..early.size { narrows(late[at], early[at]) }
   require every at in 0..early.size {
-    if sways(method, early, at) { late[at] == early[at] }
+    if sways(method, fallback, early, at) { late[at] == early[at] }
   }
 
-  claim combined(method, late) == combined(method, early) by { cases method }
+  claim concluded(method, fallback, late) == concluded(method, fallback, early) by { cases method }
 
-  combining_narrows(method, late, early)
+  concluding_narrows(method, fallback, late, early)
 }
 
 // A part that comes to carry adds no duty if it had none pending, or if it had already carried and
@@ -242,6 +245,7 @@ proof fn duties_stay(
     :rule(rule) => answer_is_kept(rule.when, facts, more)
     :group(group) => {
       spec method = group.method
+      spec fallback = group.fallback
       spec members = group.members
       spec early = verdicts_of(members, facts)
       spec late = verdicts_of(members, more)
@@ -251,7 +255,7 @@ proof fn duties_stay(
           == if standing.carried { duties_passed_up(method, members, facts, at) } else { [] }
       } by {
         spec inner = member_standing(standing, method, early, at)
-        winning_is_foreseen(method, late, early, at, effect)
+        winning_is_foreseen(method, fallback, late, early, at, effect)
         if wins(method, late, at) {
           if pending_of(members[at], facts, inner).size > 0 {
             // Then the member matters, so it's as it was, and had already won.
