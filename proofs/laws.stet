@@ -113,9 +113,7 @@ proof fn concluding_narrows(method: Method, fallback: Effect?, late: [Verdict], 
   require late.size == early.size
   require every at in 0..early.size { narrows(late[at], early[at]) }
 
-  claim narrows(concluded(method, fallback, late), concluded(method, fallback, early)) by {
-    cases method
-  }
+  claim narrows(concluded(method, fallback, late), concluded(method, fallback, early))
 
   combining_narrows(method, late, early)
 }
