@@ -50,7 +50,51 @@ A condition is `:always`, `:fact(f)`, `:negated(c)`, `:all_of([…])` or `:any_o
 | `:first_applicable` | The first accept or reject, unless an undetermined member comes before it. | That member |
 | `:exactly_one` | That of the only member that applies or might. With several, it's `:undetermined(:might_do_either)`. | That member |
 
-A group is not applicable if all of its members are. In any other case it's undetermined, and remembers all that its members might have said. A first-applicable group leaves out the members after its first accept or reject.
+Without a fallback, a group is not applicable if all of its members are. In any other case it's undetermined, and remembers all that its members might have said. A first-applicable group leaves out the members after its first accept or reject.
+
+## Fallbacks
+To say "otherwise reject" or "otherwise accept", give a group a `fallback`. Here a licence that isn't on the list stops the release, although another rule accepts it.
+
+```stet
+import policy/verdicts { Group, Policy, Rule }
+
+type Fact = is_signed | is_open_source
+type Duty = record_notice | give_credit
+
+fn main() {
+  policy = Policy<Fact, Duty>.group(Group {
+    name: "release",
+    method: :rejection_first,
+    members: [
+      :rule(Rule { name: "signed", effect: :accept, when: :fact(:is_signed), duties: [:record_notice] }),
+      :group(Group {
+        name: "licence",
+        method: :acceptance_first,
+        members: [
+          :rule(Rule { name: "open", effect: :accept, when: :fact(:is_open_source), duties: [:give_credit] }),
+        ],
+        fallback: :reject,
+      }),
+    ],
+  })
+
+  facts = Map.of_pairs([(Fact.is_signed, true), (Fact.is_open_source, false)])
+  Console.print(policy.decide(facts).explain())
+}
+```
+```text
+release [rejection first]: reject, carried
+  signed: accept
+  licence [acceptance first]: reject, carried, by fallback
+    open: not applicable
+```
+A group gives its fallback when none of its members accepts or rejects, as in an empty group. The groups above treat that like any other accept or reject. A fallback has no duties, and changes nothing once a member accepts or rejects.
+
+**A fallback never stands in for a missing fact.** The group is undetermined instead, with the fallback as part of its doubt, if either is true:
+- A member might give the opposite verdict. If `is_open_source` were unavailable above, "licence" would be `:undetermined(:might_do_either)`. An exactly-one group in which several members apply counts as such a member.
+- It's a first-applicable or exactly-one group with several undetermined members.
+
+Any other undetermined members could only agree, so the group falls back, and their duties are pending as usual.
 
 ## What's still open
 An accept can come without a duty that one more fact would add. `decision.pending` lists the duties that may still become owed, and `decision.needed` the missing facts that are worth finding. **A decision with no needed fact is final:** nothing that you learn later can change its verdict or its duties.
@@ -126,7 +170,7 @@ Both lists go by these rules alone, so they may hold something that turns out no
 | `decision.missing` | The facts that kept any rule from being evaluated, once each. |
 | `decision.pending` | A `PendingDuty` for each duty that may still become owed, in the policy's order, with repeats kept. It has the `duty`, and its rule's name and effect, as `rule` and `effect`. The name is a shared `Frozen<Text>`, so compare it as `entry.rule.value`. |
 | `decision.needed` | The missing facts that are worth finding, once each, in the order in which the rules that matter name them. |
-| `decision.trace` | A `Step` for each group and rule, with its `name`, `depth`, `verdict`, `kind` and whether it `carried`. The kind is `:rule(missing)`, `:group(method)`, or `:conflict` for an exactly-one group in which several members apply. |
+| `decision.trace` | A `Step` for each group and rule, with its `name`, `depth`, `verdict`, `kind` and whether it `carried`. The kind is `:rule(missing)`, `:group(method)`, or `:conflict` for an exactly-one group in which several members apply. `fell_back` is true for a group that gave its fallback. |
 | `decision.explain()` | The trace as text, with one line for each step, indented by its depth. |
 
 In that text, the indent stops growing at 32 levels, and a deeper line starts with a number, as in `[depth 33]`. A name is put in quotes, as in JSON, if it's empty, starts with a space or an invisible character, or has a `:`, `[` or `"`. Missing facts come last, as they print, so one that has a comma can read as two. A control character in a name or a fact, such as a line break, is shown as U+FFFD. The text is for people, and a program should read `decision.trace`.
@@ -141,11 +185,17 @@ The laws are in proved.stet, and the claims on `decide` and `gather_needed_facts
 **Getting an answer.** `decide`, `gather_facts` and `explain` always end, and can't panic unless deep nesting overflows the stack. That assumes that there's enough memory, and that your lookup ends and doesn't panic. `gather_needed_facts` always ends too, but that it doesn't panic is only tested. The rest holds for every call that returns.
 
 **The verdict**
-- It's the one that Rules and Groups above describe.
-- A rule that might have rejected never lets a rejection-first group accept, at any depth and through groups of any method, unless one of those overrules it. Only two things do: a member that accepts in an acceptance-first group, and an earlier member that accepts in a first-applicable group.
-- A verdict only rejects, or says that it might have, because of such a rule, or of members that overlap in an exactly-one group that isn't overruled.
+- It's the one that Rules, Groups and Fallbacks above describe.
+- A rule that might have rejected never lets a rejection-first group accept, at any depth and through groups of any method, unless one of those overrules it. Only two things do: a member that accepts in an acceptance-first group, and an earlier member that accepts in a first-applicable group. The same goes for the fallback reject of a group in which no member accepts or rejects.
+- A verdict only rejects, or says that it might have, because of such a rule or fallback, or of members that overlap in an exactly-one group that isn't overruled.
 - Reordering a rejection-first or acceptance-first group, at any depth, never changes the verdict.
 - Learning more facts never overturns an accept, a reject or a "not applicable". An undetermined verdict never becomes an accept or a reject that it didn't say it might be.
+
+**Fallbacks**
+- A group with a fallback is never not applicable, and gives its fallback if all of its members are.
+- A group's fallback never changes that group's duties, or its verdict when one of its members accepts or rejects.
+- When no member accepts or rejects, the group gives its fallback exactly when no member could take that back by doing what its verdict says it might.
+- A group with no fallback goes by its method alone.
 
 **Duties**
 - A duty is returned exactly when its rule applied and that verdict carried all the way to the top. A verdict that's undetermined or not applicable has none.
@@ -161,7 +211,7 @@ The laws are in proved.stet, and the claims on `decide` and `gather_needed_facts
 - Learning only facts that aren't needed never changes the verdict or the duties. So a decision with no needed fact is final.
 
 **The trace**
-- It has one step for each rule and group, in the policy's order, with that part's own name, depth, verdict and kind. The first step has the overall verdict.
+- It has one step for each rule and group, in the policy's order, with that part's own name, depth, verdict and kind, and whether it fell back. The first step has the overall verdict.
 - The duties are just those of the rules that are marked as carried, in order. A step that's marked has the same accept or reject as the decision.
 - A rule's step names just the facts that it's waiting for, once each, and names some exactly when the rule is undetermined. Together the steps name just the decision's missing facts.
 - A step's text never has a line break in it.
@@ -176,9 +226,9 @@ The laws are in proved.stet, and the claims on `decide` and `gather_needed_facts
 - All that `explain` says: that it has a line for each step, and that a line gives the step's own depth, name and verdict.
 - The order of the missing facts, in a decision and in a step, and the order in which `gather_facts` asks.
 - The order of the needed facts.
-- That `gather_needed_facts` asks only about needed facts, in the right order, and doesn't stop too soon. tests/gathering.tests compares each question with a fresh decision, on 6,000 random policies.
+- That `gather_needed_facts` asks only about needed facts, in the right order, and doesn't stop too soon. tests/gathering.tests compares each question with a fresh decision, on 6,000 random policies with fallbacks and 6,000 without.
 - That a duty is owed no more times than it was owed or pending before.
 - That reordering a group keeps the same duties and missing facts, and that with no fact missing, only a conflict leaves the verdict undetermined.
-- Size: tests/growth.tests checks that the work and the text stay in proportion to the policy, for deep and wide ones. test/large.stet runs a million rules, and 100,000 levels of groups and of conditions, through `decide` and both ways of gathering.
+- Size: tests/growth.tests checks that the work and the text stay in proportion to the policy, for deep and wide ones. test/large.stet runs a million rules, and 100,000 levels of groups and of conditions, through `decide` and both ways of gathering, with and without fallbacks.
 
-tests/model.tests compares whole decisions with a plain model, on generated policies and on every policy of one small shape, and compares their text, and the gathering of needed facts, on generated ones.
+tests/model.tests compares whole decisions with a plain model, on generated policies and on every policy of two small shapes, one of them with fallbacks, and compares their text, and the gathering of needed facts, on generated ones.
