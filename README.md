@@ -186,15 +186,17 @@ The laws are in proved.stet, and the claims on `decide` and `gather_needed_facts
 
 **The verdict**
 - It's the one that Rules, Groups and Fallbacks above describe.
-- A rule that might have rejected never lets a rejection-first group accept, at any depth and through groups of any method, unless one of those overrules it. Only two things do: a member that accepts in an acceptance-first group, and an earlier member that accepts in a first-applicable group. The same goes for the fallback reject of a group in which no member accepts or rejects.
-- A verdict only rejects, or says that it might have, because of such a rule or fallback, or of members that overlap in an exactly-one group that isn't overruled.
+- A rule that rejected, or might have, never lets a rejection-first group above it accept, unless a group in between overrules it. Nor does the fallback reject of a group in which no member accepts or rejects.
+- Only two things overrule a rejection: a member that accepts in an acceptance-first group, and an earlier member that accepts in a first-applicable group. That member may have accepted just by its fallback.
+- A verdict only rejects, or says that it might have, if there's a cause that wasn't overruled: such a rule or fallback, or an exactly-one group in which several members apply or might.
 - Reordering a rejection-first or acceptance-first group, at any depth, never changes the verdict.
 - Learning more facts never overturns an accept, a reject or a "not applicable". An undetermined verdict never becomes an accept or a reject that it didn't say it might be.
 
 **Fallbacks**
 - A group with a fallback is never not applicable, and gives its fallback if all of its members are.
-- A group's fallback never changes that group's duties, or its verdict when one of its members accepts or rejects.
-- When no member accepts or rejects, the group gives its fallback exactly when no member could take that back by doing what its verdict says it might.
+- A group's fallback never changes its verdict when one of its members accepts or rejects.
+- When no member does, the group gives its fallback, unless an undetermined member could change that verdict by accepting or rejecting, as it says it might.
+- A fallback never changes its own group's duties. Like any accept or reject, it can change which duties the groups above pass up.
 - A group with no fallback goes by its method alone.
 
 **Duties**
@@ -214,7 +216,7 @@ The laws are in proved.stet, and the claims on `decide` and `gather_needed_facts
 - It has one step for each rule and group, in the policy's order, with that part's own name, depth, verdict and kind, and whether it fell back. The first step has the overall verdict.
 - The duties are just those of the rules that are marked as carried, in order. A step that's marked has the same accept or reject as the decision.
 - A rule's step names just the facts that it's waiting for, once each, and names some exactly when the rule is undetermined. Together the steps name just the decision's missing facts.
-- A step's text never has a line break in it.
+- A step's text never has a line feed or a carriage return in it.
 
 **Gathering facts**
 - `gather_facts` asks about each fact that the policy mentions, once, and about no other. It keeps each answer as given, leaves out an unavailable fact, and fails exactly when your lookup does.
