@@ -28,7 +28,7 @@ All of it was from a program that added the package with `stet add`.
 I saw each of these. They follow README.md or NOTES.md, but could hurt a user.
 1. **A fallback waits for missing facts,** although the ticket says that it's given whenever no member accepts or rejects (open question 1 in NOTES.md). An "otherwise reject" list whose one accepting rule lacks its fact is undetermined. A caller that only stops on `:reject` would go ahead. I'd keep this, since the ticket's words would let "otherwise accept" pass an embargo that couldn't be checked.
 2. **Rejects that overlap in an exactly-one group give no reject and no duties,** even under a group with fallback reject (open question 2). Fallbacks make that easier to meet. Take an exactly-one group of "embargo", which rejects with the duty [legal], and a silent group with fallback reject. It's undetermined, nothing is needed, and legal is never told.
-3. **One team's "otherwise accept" can overrule another's outright reject.** Take an acceptance-first group of a silent group with fallback accept, and that same "embargo". It accepts, with no duties, although no rule accepted. The ticket asks for this. README.md's list of what can overrule a rejection should say so.
+3. **One team's "otherwise accept" can overrule another's outright reject.** Take an acceptance-first group of a silent group with fallback accept, and that same "embargo". It accepts, with no duties, although no rule accepted. The ticket asks for this.
 4. **An accept can come before its duties are known,** and now with no rule having applied. A rejection-first group with fallback accept, whose only rule "export" [customs] lacks its fact, accepts with no duties. Only `pending` and `needed` show it, and README.md's first example and the demo go ahead without testing `needed`.
 5. **A duty that two winning rules share is returned twice,** so a caller that does each one could charge a fee twice. NOTES.md says so, but README.md doesn't.
 6. **Text can still mislead a reader.** A rule that lacks the fact "q, by fallback" has a line that ends with ", by fallback". A name with a look-alike colon, such as `"a\u{a789} accept, carried"`, isn't put in quotes.
