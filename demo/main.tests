@@ -1,4 +1,5 @@
 import system { FakeStdout }
+import verdicts { Effect, Method }
 
 test "the lecture is published with its notices, and the poster waits for the scanner" {
   var stdout = FakeStdout.new()
@@ -60,4 +61,32 @@ test "an accepted upload is held while one more fact could add a duty" {
     duty: record_notice("published")
     duty: alert_security
     """)
+}
+
+fn each_rule(notice: Str) -> Policy<Fact, Duty> {
+  :rule(Rule {
+    name: notice,
+    effect: each(Effect.all),
+    when: :fact(each(Fact.from_staff, Fact.has_malware, Fact.larger_than(100))),
+    duties: [:record_notice(notice)],
+  })
+}
+
+test "a published upload has all of its duties, whatever the scanner says later" {
+  fallbacks: List<Effect?> = [none, :accept, :reject]
+  policy = Policy<Fact, Duty>.group(Group {
+    name: "top",
+    method: each(Method.all),
+    members: [each_rule("one"), each_rule("two")],
+    fallback: each(fallbacks),
+  })
+
+  upload = Upload { title: "it", megabytes: 1, is_from_staff: true, has_malware: none }
+  early = reviewed(policy, upload)
+  if not early.starts_with("it is published") { return }
+
+  late = reviewed(policy, Upload { ..upload, has_malware: each(true, false) })
+  expect late.starts_with("it is published")
+  expect late.lines().filter(line => line.starts_with("duty: "))
+    == early.lines().filter(line => line.starts_with("duty: "))
 }

@@ -15,8 +15,10 @@ block() {
   ' README.md
 }
 
+examples=$(seq "$(grep -c '^```stet$' README.md)")
+
 # Each example prints what README.md shows below it.
-for number in $(seq "$(grep -c '^```stet$' README.md)"); do
+for number in $examples; do
   block stet "$number" | sed 's|policy/verdicts|verdicts|' > $work/example.stet
   stet run $work/example.stet > $work/printed.txt
   block text "$number" | diff - $work/printed.txt
@@ -24,9 +26,9 @@ done
 
 cat > $work/caller.tests <<'END'
 import system { FakeStdout }
-import verdicts { Group, Rule }
+import verdicts { Group, Method, Rule }
 
-fn goes_ahead(decision: Decision<Text, Text>) -> Bool {
+fn goes_ahead<F: Key + Copy + Owned>(decision: Decision<F, Text>) -> Bool {
   var stdout = FakeStdout.new()
   with Console = edit stdout { act_on(decision) }
   not stdout.out.is_empty()
@@ -50,12 +52,37 @@ test "a caller doesn't ship while filing for customs is still pending" {
   expect late.verdict == :accept and late.duties == ["record", "customs"] and late.needed == []
   expect goes_ahead(late)
 }
+
+// With only three, rules often share a fact.
+type Fact = a | b | c
+type Facts = Map<Fact, Bool>
+
+test "a caller that goes ahead has all of its duties, whatever it learns later" (
+  method: Method,
+  rules: List<Rule<Fact, Text>>,
+  facts: Facts,
+  learned: Facts,
+) {
+  members = rules.map(rule => Policy<Fact, Text>.rule(rule))
+  policy = Policy<Fact, Text>.group(Group { name: "top", method, members })
+  var more = copy learned
+  for fact, holds in facts { more[fact] = holds }
+
+  (early, late) = (policy.decide(facts), policy.decide(more))
+  if goes_ahead(early) { expect late.verdict == :accept and late.duties == early.duties }
+  if early.verdict is :accept and early.needed == [] { expect goes_ahead(early) }
+}
 END
 
-# The first example ends by testing its decision. That ending is tried on other decisions.
-{
-  echo 'import verdicts { Decision, Policy }'
-  echo 'pub fn act_on(decision: Decision<Text, Text>) {'
-  block stet 1 | sed -n '/^  if decision\./,$p'
-} > $work/caller.stet
-stet test $work/caller.tests
+# An example that acts on its decision does so last. That ending is tried on other decisions.
+for number in $examples; do
+  ending=$(block stet "$number" | sed -n '/^  if decision\./,$p')
+  if [ "$number" != 1 ] && [ -z "$ending" ]; then continue; fi
+
+  {
+    echo 'import verdicts { Decision, Policy }'
+    echo 'pub fn act_on<F: Key + Copy + Owned>(decision: Decision<F, Text>) {'
+    echo "$ending"
+  } > $work/caller.stet
+  stet test $work/caller.tests
+done
