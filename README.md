@@ -26,7 +26,9 @@ fn main() {
 
   facts[:is_embargoed] = false
   decision = policy.decide(facts)
-  if decision.verdict is :accept { Console.print("go ahead, and {decision.duties}") }
+  if decision.verdict is :accept and decision.needed.is_empty() {
+    Console.print("go ahead, and {decision.duties}")
+  }
 }
 ```
 ```text
@@ -35,7 +37,9 @@ release [rejection first]: undetermined (might accept or reject)
   embargo: undetermined (might reject), missing is_embargoed
 go ahead, and [record_notice]
 ```
-Go ahead only on `:accept`. A verdict that isn't `:reject` may still be undetermined or not applicable. demo/main.stet is a longer program, with nested groups and facts that are worked out from a submission.
+**Go ahead only on an `:accept` with no needed fact.** While a fact is needed, an accept may lack a duty that the fact would add (see What's still open). A verdict that isn't `:reject` may still be undetermined or not applicable.
+
+demo/main.stet is a longer program, with nested groups and facts that are worked out from a submission.
 
 ## Rules
 A rule gives its `effect` if `when` holds, and is `:not_applicable` if it doesn't. If that can't be told, it's `:undetermined(:might_accept)` or `:undetermined(:might_reject)`. A group can also be `:undetermined(:might_do_either)`.
@@ -231,6 +235,7 @@ The laws are in proved.stet, and the claims on `decide` and `gather_needed_facts
 - That `gather_needed_facts` asks only about needed facts, in the right order, and doesn't stop too soon. tests/gathering.tests compares each question with a fresh decision, on 6,000 random policies with fallbacks and 6,000 without.
 - That a duty is owed no more times than it was owed or pending before.
 - That reordering a group keeps the same duties and missing facts, and that with no fact missing, only a conflict leaves the verdict undetermined.
+- That the examples above print what's shown, and that they and the demo go ahead only when no later fact could add a duty. test/readme.sh runs the examples.
 - Size: tests/growth.tests checks that the work and the text stay in proportion to the policy, for deep and wide ones. test/large.stet runs a million rules, and 100,000 levels of groups and of conditions, through `decide` and both ways of gathering, with and without fallbacks.
 
 tests/model.tests compares whole decisions with a plain model, on generated policies and on every policy of two small shapes, one of them with fallbacks, and compares their text, and the gathering of needed facts, on generated ones.

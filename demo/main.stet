@@ -7,6 +7,7 @@ data Upload { title: Text, megabytes: Int, is_from_staff: Bool, has_malware: Boo
 
 type Fact = from_staff | has_malware | larger_than(Int)
 type Duty = record_notice(Text) | alert_security
+type Fate = published | held | refused
 
 fn publishing_policy() -> Policy<Fact, Duty> {
   security = Rule<Fact, Duty> {
@@ -55,14 +56,18 @@ fn Upload.answer(self, fact: Fact) -> Bool? {
 fn review(policy: Policy<Fact, Duty>, upload: Upload) {
   decision = policy.decide(policy.gather_facts(fact => upload.answer(fact)))
 
-  // Only an accept lets the upload go ahead.
-  Console.print(match decision.verdict {
-    :accept => "{upload.title} is published"
-    :reject | :not_applicable => "{upload.title} is refused"
-    :undetermined(_) => "{upload.title} is held"
-  })
+  // Only an accept with no needed fact lets the upload go ahead. A needed fact could add a duty.
+  fate: Fate = match decision.verdict {
+    :accept if decision.needed.is_empty() => :published
+    :accept | :undetermined(_) => :held
+    :reject | :not_applicable => :refused
+  }
 
-  for duty in decision.duties { Console.print("duty: {duty}") }
+  Console.print("{upload.title} is {fate}")
+  if fate is not :held {
+    for duty in decision.duties { Console.print("duty: {duty}") }
+  }
+
   for fact in decision.missing { Console.print("missing: {fact}") }
   Console.print("{decision.explain()}\n")
 }
