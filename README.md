@@ -100,6 +100,12 @@ A group gives its fallback when none of its members accepts or rejects, as in an
 
 Any other undetermined members could only agree, so the group falls back, and their duties are pending as usual.
 
+**In a first-applicable group, no member after one with a fallback can ever win,** because a group with a fallback is never not applicable. The same goes for a member that holds such a group, at any depth. So an embargo that comes after a team's group with fallback accept never counts, even if it always rejects. Gathering may still look up the later members' facts.
+
+If a rule must count, do one of these, in its own group and in each group above it:
+- Put it first in the first-applicable group, ahead of any member with a fallback.
+- Make the group rejection first, where a reject wins wherever it stands. For a rule that accepts, make it acceptance first.
+
 ## What's still open
 An accept can come without a duty that one more fact would add. `decision.pending` lists the duties that may still become owed, and `decision.needed` the missing facts that are worth finding. **A decision with no needed fact is final:** nothing that you learn later can change its verdict or its duties.
 

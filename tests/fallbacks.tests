@@ -66,6 +66,34 @@ test "a fallback wins a first-applicable group" {
   expect gathered(policy, given("", "b"), given("z")) == ("", given("", "b"))
 }
 
+fn team() -> Sample {
+  group("team", :rejection_first, :accept, [rule("size", :reject, "b", ["warn"])])
+}
+
+fn embargo() -> Sample {
+  :rule(Rule { name: "embargo", effect: :reject, when: :always, duties: ["legal"] })
+}
+
+test "an embargo after a member with a fallback doesn't count in a first-applicable group" {
+  decision = group("top", :first_applicable, none, [team(), embargo()]).decide(given("", "b"))
+  expect decision.verdict == :accept and decision.duties == []
+  expect pending(decision) == [] and decision.needed == []
+}
+
+test "an embargo counts if it comes first, or if the group is rejection first" {
+  policy = each(
+    group("top", :first_applicable, none, [embargo(), team()]),
+    group("top", :rejection_first, none, [team(), embargo()]),
+  )
+  decision = policy.decide(given("", "b"))
+  expect decision.verdict == :reject and decision.duties == ["legal"]
+}
+
+test "gathering may look up the facts of a member that a fallback shuts out" {
+  policy = group("top", :first_applicable, none, [team(), rule("late", :reject, "z", ["notify"])])
+  expect gathered(policy, given(""), given("z")) == ("b z", given("z"))
+}
+
 test "a fallback counts as a member that applies in an exactly-one group" {
   policy = group("route", :exactly_one, :reject, [
     :rule(Rule { name: "first", effect: :accept, when: :always, duties: ["one"] }),
