@@ -207,6 +207,7 @@ The laws are in proved.stet, and the claims on `decide` and `gather_needed_facts
 - A group's fallback never changes its verdict when one of its members accepts or rejects.
 - When no member does, the group gives its fallback, unless an undetermined member could change that verdict by accepting or rejecting, as it says it might.
 - A fallback never changes its own group's duties. Like any accept or reject, it can change which duties the groups above pass up.
+- In a first-applicable group, no member wins after one that has a fallback, itself or at any depth.
 - A group with no fallback goes by its method alone.
 
 **Duties**

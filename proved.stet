@@ -185,6 +185,26 @@ pub spec fn keeps_fallback(
   concluded(method, fallback, members[..at] + [said] + members[at + 1..]) == fallback.verdict()
 }
 
+// In a first-applicable group, no member wins after one that has a fallback, itself or at any
+// depth.
+pub proof fn fallback_shuts_out_later_members(
+  members: [Sample],
+  facts: Facts,
+  at: Int,
+  later: Int,
+) {
+  require 0 <= at < later < members.size, has_fallback(members[at])
+
+  claim not wins(:first_applicable, members.map(member => verdict_of(member, facts)), later)
+
+  fallback_is_passed_up(members[at], facts)
+}
+
+pub spec fn has_fallback(policy: Sample) -> Bool {
+  :group(group) = policy else return false
+  group.fallback is not none or any member in group.members { has_fallback(member) }
+}
+
 // A duty is returned exactly when its rule applied, and its verdict carried all the way to the top.
 pub proof fn duties_are_those_that_carried(policy: Sample, facts: Facts, duty: Int) {
   claim if policy.decide(facts) returns decision {

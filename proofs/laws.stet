@@ -125,6 +125,18 @@ proof fn combining_narrows(method: Method, late: [Verdict], early: [Verdict]) {
   claim narrows(combined(method, late), combined(method, early)) by { cases method }
 }
 
+proof fn fallback_is_passed_up(policy: Sample, facts: Facts) {
+  claim if has_fallback(policy) { verdict_of(policy, facts) is not :not_applicable }
+
+  if policy is :group(group) {
+    prove every member in group.members {
+      if has_fallback(member) { verdict_of(member, facts) is not :not_applicable }
+    } by {
+      fallback_is_passed_up(member, facts)
+    }
+  }
+}
+
 proof fn duty_is_carried(policy: Sample, facts: Facts, duty: Int) {
   claim duties_of(policy, facts).has(duty)
     == is_carried(duty, verdict_of(policy, facts), policy, facts)
