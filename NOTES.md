@@ -1,8 +1,7 @@
 # Notes
 
 ## Open questions about the spec
-1. Should a group fall back while a member is undetermined? The ticket on fallbacks says that it does whenever no member accepts or rejects. But then "otherwise accept" would accept while an embargo couldn't be checked, against rule 1, and one more fact could overturn either fallback, against rule 4. Those rules are kept: where settling a member could give another verdict, the group stays undetermined.
-2. Should a group fall back over a member that's undetermined because of an exactly-one conflict? It doesn't, since a group goes by its members' verdicts, and that one says "might accept or reject". No fact can settle a conflict, so rule 4 would allow it. But it would hide a fault in the policy, and a fallback accept could break rule 1.
+None.
 
 ## Rules that must always hold
 1. A rule that might have rejected never lets a rejection-first group accept, unless a group in between overrules it by its own method.
@@ -19,6 +18,8 @@
 12. A group with a fallback is never not applicable.
 13. A group's fallback never changes its verdict when one of its members accepts or rejects.
 14. A policy with no fallback is decided by its rules and methods alone, and its trace shows no fallback.
+15. A group doesn't fall back where settling an undetermined member could give another verdict.
+16. A group doesn't fall back over an exactly-one conflict, since that would hide a fault in the policy.
 
 ## Other rules that a user would notice
 - An inner group may overrule a possible rejection by its own method, just as it would an outright one.

@@ -173,3 +173,20 @@ test "a fallback doesn't hide a conflict below it" {
   decision = group("top", each(Method.all), each(Effect.all), [clash]).decide(given("a"))
   expect decision.verdict == :undetermined(:might_do_either) and decision.needed == []
 }
+
+test "a group doesn't fall back on reject while a member might accept" {
+  policy = group("licence", :acceptance_first, :reject, [rule("open", :accept, "o", ["credit"])])
+  decision = policy.decide(given(""))
+  expect decision.verdict == :undetermined(:might_do_either) and decision.duties == []
+  expect decision.needed == ["o"] and not decision.trace[0].fell_back
+}
+
+test "a group doesn't fall back over a conflict, even if all of its rules agree with the fallback" {
+  clash = group("clash", :exactly_one, none, [
+    :rule(Rule { name: "first", effect: :reject, when: :always, duties: ["one"] }),
+    :rule(Rule { name: "second", effect: :reject, when: :always, duties: ["two"] }),
+  ])
+  decision = group("top", :rejection_first, :reject, [clash]).decide(given(""))
+  expect decision.verdict == :undetermined(:might_do_either) and decision.duties == []
+  expect pending(decision) == [] and decision.needed == [] and not decision.trace[0].fell_back
+}
