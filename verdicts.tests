@@ -170,6 +170,33 @@ test "a name can't make a rule that rejected read as one that accepted" {
     == `"signed: accept, carried": reject, carried`
 }
 
+test "blank or zero-width characters at the start of a name can't move its rule into another group" {
+  name = each(
+    "\u{2800}\u{2800}embargo",
+    "\u{1d159}embargo",
+    "\u{fff9}  embargo",
+    "\u{13430}  embargo",
+    "\u{13441}embargo",
+    "\u{301}  embargo",
+  )
+  inner: Sample =
+    :group(Group { name: "a", method: :rejection_first, members: [named("signed", :accept)] })
+  members = [inner, named(name, :reject)]
+  decision = decided(:group(Group { name: "top", method: :acceptance_first, members }))
+  expect decision.trace[3].name == name
+  expect decision.explain() == """
+    top [acceptance first]: accept, carried
+      a [rejection first]: accept, carried
+        signed: accept, carried
+      "{name}": reject
+    """
+}
+
+test "a look-alike colon in a name can't make a reject read as an accept" {
+  name = "a{each("\u{a789}", "\u{ff1a}", "\u{2d0}")} accept, carried"
+  expect decided(named(name, :reject)).explain() == "\"{name}\": reject, carried"
+}
+
 test "an ordinary name isn't put in quotes" {
   name = each("size limit (EU), 2nd", "équipe", "法務", "a\\b")
   expect decided(named(name, :accept)).explain() == "{name}: accept, carried"
