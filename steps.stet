@@ -27,6 +27,12 @@ pub fn Step.line<Fact: Shown>(self) -> Text {
   // Whatever a name or a fact holds, it can't start a line that would pass for another step.
   claim every byte in result.bytes { byte != '\n' and byte != '\r' }
 
+  // Nor can a name pass for another depth. The indent ends at a character that every font shows,
+  // and only a step that gives its depth as a number has a `[` there.
+  spec indent = 2 * min(@depth, 32)
+  claim indent < result.size and every at in 0..indent { result[at] == ' ' }
+  claim result[indent] is '!'..='~' and (result[indent] == '[') == (@depth > 32)
+
   label = indent_for(@depth) + shown_name(@name)
   said = verdict_words(@verdict) + if @carried { ", carried" } else { "" }
   cause = if @fell_back { ", by fallback" } else { "" }

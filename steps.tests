@@ -24,9 +24,6 @@ const pieces: List<Text> = [
   "[depth 33] ",
 ]
 
-// The pieces that show as nothing, or as a gap.
-const unseen: List<Char> = [' ', '\u{a0}', '\u{3000}', '\u{200b}', '\u{3164}']
-
 type Depth = Int where 0 <= it <= 40
 
 data Reading { depth: Int, name: Text, rest: Text }
@@ -34,7 +31,7 @@ data Reading { depth: Int, name: Text, rest: Text }
 fn reading_of(line: Str) -> Reading? {
   var rest = line.trim_start()
   spaces = line.size - rest.size
-  if spaces % 2 != 0 or unseen.has(try rest.char_list().first()) { return none }
+  if spaces % 2 != 0 { return none }
 
   var depth = spaces / 2
   if rest.strip_prefix("[depth ") is some(marked) {
@@ -53,7 +50,9 @@ fn reading_of(line: Str) -> Reading? {
     return none
   }
 
+  // Outside ASCII, any character might show as a gap or a colon in some font.
   name = rest.cut(':').0.cut_text(" [").0
+  if name.is_empty() or name.starts_with(" ") or not name.is_ascii() { return none }
   Reading { depth, name, rest: rest[name.size..] }
 }
 
@@ -69,4 +68,26 @@ test "a line gives back its step's depth, name and verdict, whatever the name" (
   step = Step { name, depth, verdict, carried, kind, fell_back }
   plain = Step { ..step, name: "x", depth: 0 }.line()
   expect reading_of(step.line()) == Reading { depth, name, rest: plain[1..] }
+}
+
+fn rule_step(name: Str) -> Step<Text> {
+  Step { name, depth: 1, verdict: :reject, carried: false, kind: :rule([]) }
+}
+
+fn expect_name_reads_back(name: Str) {
+  seen = printf.replace_control_chars(name)
+  expect reading_of(rule_step(name).line()) == Reading { depth: 1, name: seen, rest: ": reject" }
+}
+
+test "any name at all reads back, apart from its control characters" (name: Text) {
+  expect_name_reads_back(name)
+}
+
+test "no character can pass for an indent or a colon" {
+  set_time_limit(120s)
+  for code in 0..=0x10ffff {
+    character = Char.of(u32(code)) else continue
+    expect_name_reads_back("{character}  a")
+    expect_name_reads_back("a{character} accept")
+  }
 }
