@@ -9,7 +9,7 @@ None.
 3. Reordering a rejection-first or acceptance-first group never changes its verdict.
 4. A verdict never rests on a guess: learning a missing fact can't overturn an accept, a reject or a "not applicable".
 5. If a rule can't be evaluated, I'm told which facts it lacked, and never that a fact I gave is missing.
-6. The trace tells the truth about the decision: it starts with the overall verdict, and marks as carried just the rules whose duties count. In its text, no name can pass for another step, depth or verdict.
+6. The trace tells the truth about the decision: it starts with the overall verdict, and marks as carried just the rules whose duties count. In its text, no name can pass for another step or verdict, although look-alike characters inside quotes or in a missing fact can fool the eye.
 7. Gathering facts keeps each answer as given, and never takes an unavailable fact for false, or a failed lookup for an unavailable fact.
 8. The work of a call, and the size of the trace's text, stay in proportion to the policy, however it's nested.
 9. No duty takes me by surprise: whatever facts I learn later, each duty that's then owed was already owed, or was pending with that verdict as its effect.
@@ -20,6 +20,7 @@ None.
 14. A policy with no fallback is decided by its rules and methods alone, and its trace shows no fallback.
 15. A group doesn't fall back where settling an undetermined member could give another verdict.
 16. A group doesn't fall back over an exactly-one conflict, since that would hide a fault in the policy.
+17. Whatever characters a name has, it can't make its line read as being at another depth.
 
 ## Other rules that a user would notice
 - An inner group may overrule a possible rejection by its own method, just as it would an outright one.

@@ -183,7 +183,14 @@ Both lists go by these rules alone, so they may hold something that turns out no
 | `decision.trace` | A `Step` for each group and rule, with its `name`, `depth`, `verdict`, `kind` and whether it `carried`. The kind is `:rule(missing)`, `:group(method)`, or `:conflict` for an exactly-one group in which several members apply. `fell_back` is true for a group that gave its fallback. |
 | `decision.explain()` | The trace as text, with one line for each step, indented by its depth. |
 
-In that text, the indent stops growing at 32 levels, and a deeper line starts with a number, as in `[depth 33]`. A name is put in quotes, as in JSON, if it's empty, starts with a space or an invisible character, or has a `:`, `[` or `"`. Missing facts come last, as they print, so one that has a comma can read as two. A control character in a name or a fact, such as a line break, is shown as U+FFFD. The text is for people, and a program should read `decision.trace`.
+In that text, the indent stops growing at 32 levels, and a deeper line starts with a number, as in `[depth 33]`. A name is left bare only if all of these are true:
+- It's made of printable ASCII characters alone, from the space to `~`.
+- It isn't empty, and doesn't start with a space.
+- It has no `:`, `[` or `"`.
+
+Any other name is put in quotes, as in JSON, and its letters stay readable, as in `"équipe"`. Missing facts come last, as they print, so one that has a comma can read as two. A control character in a name or a fact, such as a line break, is shown as U+FFFD.
+
+Look-alike characters inside quotes or in a missing fact can still fool the eye. The text is for people, and a program should read `decision.trace`.
 
 The package reads and writes nothing itself. Deciding on a million rules takes under half a second, and gathering a needed fact for each takes about two seconds.
 
@@ -228,6 +235,7 @@ The laws are in proved.stet, and the claims on `decide` and `gather_needed_facts
 - The duties are just those of the rules that are marked as carried, in order. A step that's marked has the same accept or reject as the decision.
 - A rule's step names just the facts that it's waiting for, once each, and names some exactly when the rule is undetermined. Together the steps name just the decision's missing facts.
 - A step's text never has a line feed or a carriage return in it.
+- Whatever its name, a step's line starts with just two spaces for each level, up to 32 levels, and then a visible ASCII character. That's a `[` exactly when the step is deeper than that.
 
 **Gathering facts**
 - `gather_facts` asks about each fact that the policy mentions, once, and about no other. It keeps each answer as given, leaves out an unavailable fact, and fails exactly when your lookup does.
@@ -236,7 +244,7 @@ The laws are in proved.stet, and the claims on `decide` and `gather_needed_facts
 - Gathering only what's needed gives the same verdict and duties as looking up everything, if your lookup's answers don't depend on what was asked before. Facts that you gave take the place of its answers. This one is **checked on every call**: before it returns, `gather_needed_facts` decides on what it has, and panics if a fact is needed that it hasn't asked about. It's proved that passing that check is enough, and only tested that it always passes.
 
 ## What's only tested
-- All that `explain` says: that it has a line for each step, and that a line gives the step's own depth, name and verdict.
+- The rest of what `explain` says: that it has each step's line, that a line gives the step's own name and verdict, and the number in `[depth 33]`. steps.tests reads lines back, with every Unicode character in a name.
 - The order of the missing facts, in a decision and in a step, and the order in which `gather_facts` asks.
 - The order of the needed facts.
 - That `gather_needed_facts` asks only about needed facts, in the right order, and doesn't stop too soon. tests/gathering.tests compares each question with a fresh decision, on 6,000 random policies with fallbacks and 6,000 without.

@@ -2,7 +2,6 @@
 
 import json
 import printf
-import unicode
 import ./combining { Method, Verdict }
 
 // What one rule or group said. A group's step is followed by its members', one level deeper.
@@ -36,14 +35,14 @@ pub fn Step.line<Fact: Shown>(self) -> Text {
   label = indent_for(@depth) + shown_name(@name)
   said = verdict_words(@verdict) + if @carried { ", carried" } else { "" }
   cause = if @fell_back { ", by fallback" } else { "" }
-  line = match @kind {
-    :rule([]) => "{label}: {said}"
-    :rule(missing) => "{label}: {said}, missing {missing.map(fact => "{fact}").join(", ")}"
-    :group(method) => "{label} [{method_words(method)}]: {said}{cause}"
-    :conflict => "{label} [{method_words(:exactly_one)}]: {said}, several members apply"
+  rest = match @kind {
+    :rule([]) => ": {said}"
+    :rule(missing) => ": {said}, missing {missing.map(fact => "{fact}").join(", ")}"
+    :group(method) => " [{method_words(method)}]: {said}{cause}"
+    :conflict => " [{method_words(:exactly_one)}]: {said}, several members apply"
   }
 
-  printf.replace_control_chars(line)
+  label + printf.replace_control_chars(rest)
 }
 
 const max_indent = 32
@@ -54,15 +53,13 @@ fn indent_for(depth: Size) -> Text {
   if depth <= max_indent { "  ".repeat(depth) } else { "{"  ".repeat(max_indent)}[depth {depth}] " }
 }
 
-// A name is put in quotes if its start could pass for more indentation, or if it has a character
-// that would leave it unclear where the name ends.
+// A name is left bare only if it can't pass for more indentation, and it's clear where it ends.
+// Outside ASCII, that would depend on the font.
 fn shown_name(name: Str) -> Text {
-  safe = printf.replace_control_chars(name)
-  is_plain = safe.bytes.decode_char(0) is some((first, _))
-    and not first.is_space()
-    and not unicode.is_default_ignorable(first)
-    and not safe.bytes.any(byte => byte is ':' | '[' | '"')
-  if is_plain { safe } else { json.quote(safe) }
+  is_plain = not name.is_empty()
+    and not name.starts_with(" ")
+    and name.bytes.all(byte => byte is ' '..='~' and byte is not (':' | '[' | '"'))
+  if is_plain { name } else { json.quote(printf.replace_control_chars(name)) }
 }
 
 table verdict_words(verdict: Verdict) -> Str {

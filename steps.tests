@@ -91,3 +91,12 @@ test "no character can pass for an indent or a colon" {
     expect_name_reads_back("a{character} accept")
   }
 }
+
+test "printable ASCII needs quotes only for a leading space, a colon, a bracket or a quote mark" {
+  characters = List.filled_by(95, at => Char(u8(32 + at)))
+  expect characters.filter(char => rule_step("a{char}").line() != "  a{char}: reject")
+    == ['"', ':', '[']
+  expect characters.filter(char => rule_step("{char}a").line() != "  {char}a: reject")
+    == [' ', '"', ':', '[']
+  expect rule_step("").line() == `  "": reject`
+}

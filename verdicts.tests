@@ -198,8 +198,16 @@ test "a look-alike colon in a name can't make a reject read as an accept" {
 }
 
 test "an ordinary name isn't put in quotes" {
-  name = each("size limit (EU), 2nd", "équipe", "法務", "a\\b")
+  name = each("size limit (EU), 2nd", "a\\b", "a]", "a ", "!", "~")
   expect decided(named(name, :accept)).explain() == "{name}: accept, carried"
+}
+
+test "a name that isn't printable ASCII is put in quotes, where its letters stay readable" {
+  name = each("équipe", "法務")
+  expect decided(named(name, :accept)).explain() == "\"{name}\": accept, carried"
+
+  control = each("a\nb", "a\u{1f}b", "a\u{7f}b")
+  expect decided(named(control, :accept)).explain() == "\"a\u{fffd}b\": accept, carried"
 }
 
 test "a step that's more than 32 levels deep gives its depth as a number" {
