@@ -144,6 +144,15 @@ test "a rule's step lists each of its missing facts once" {
   expect decision.explain() == "both: undetermined (might accept), missing gap, other_gap"
 }
 
+test "one missing fact can't read as two, or as none" {
+  facts: List<Text> = ["q, by fallback", "r", "", `"s"`, `tag("é")`]
+  when = Condition<Text>.all_of(facts.map(fact => Condition<Text>.fact(fact)))
+  decision = Policy<Text, Int>.rule(Rule { name: "a", effect: :accept, when }).decide(Map())
+  expect decision.missing == facts
+  expect decision.explain()
+    == `a: undetermined (might accept), missing "q, by fallback", r, "", "\"s\"", tag("é")`
+}
+
 test "a line break in a name or a fact can't forge a step" {
   forged = "a\nsigned: accept, carried"
   policy = Policy<Text, Int>.rule(Rule { name: forged, effect: :reject, when: :fact(forged) })
