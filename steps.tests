@@ -2,7 +2,7 @@
 
 import json
 
-// A name is made of these, so that it often has something that could be misread.
+// A name or a fact is made of these, so that it often has something that could be misread.
 const pieces: List<Text> = [
   "a",
   "é",
@@ -14,19 +14,37 @@ const pieces: List<Text> = [
   "\u{3164}",
   "\"",
   "\\",
+  "\n",
+  ",",
   ":",
   ": accept",
   ", carried",
   ", by fallback",
+  ", missing ",
   "[",
   "]",
   " [exactly one]",
   "[depth 33] ",
 ]
 
+fn pieced(choices: [u8]) -> Text {
+  choices.first_items(4).map(choice => pieces[Int(choice) % pieces.size]).join("")
+}
+
 type Depth = Int where 0 <= it <= 40
 
 data Reading { depth: Int, name: Text, rest: Text }
+
+// Returns what's in the quotes at the start of a text, and what comes after them.
+fn cut_quoted(text: Str) -> (Text, Str)? {
+  for end in 1..text.size {
+    if text[end] == '"' and json.try_decode<Text>(text[..=end]) is some(inside) {
+      return (inside, text[end + 1..])
+    }
+  }
+
+  none
+}
 
 fn reading_of(line: Str) -> Reading? {
   var rest = line.trim_start()
@@ -41,13 +59,8 @@ fn reading_of(line: Str) -> Reading? {
   }
 
   if rest.starts_with("\"") {
-    for end in 1..rest.size {
-      if rest[end] == '"' and json.try_decode<Text>(rest[..=end]) is some(name) {
-        return Reading { depth, name, rest: rest[end + 1..] }
-      }
-    }
-
-    return none
+    (name, after) = try cut_quoted(rest)
+    return Reading { depth, name, rest: after }
   }
 
   // Outside ASCII, any character might show as a gap or a colon in some font.
@@ -64,10 +77,11 @@ test "a line gives back its step's depth, name and verdict, whatever the name" (
   kind: StepKind<Int>,
   fell_back: Bool,
 ) {
-  name = choices.first_items(4).map(choice => pieces[Int(choice) % pieces.size]).join("")
+  name = pieced(choices)
   step = Step { name, depth, verdict, carried, kind, fell_back }
   plain = Step { ..step, name: "x", depth: 0 }.line()
-  expect reading_of(step.line()) == Reading { depth, name, rest: plain[1..] }
+  seen = name.replace("\n", "\u{fffd}")
+  expect reading_of(step.line()) == Reading { depth, name: seen, rest: plain[1..] }
 }
 
 fn rule_step(name: Str) -> Step<Text> {
@@ -99,4 +113,54 @@ test "printable ASCII needs quotes only for a leading space, a colon, a bracket 
   expect characters.filter(char => rule_step("{char}a").line() != "  {char}a: reject")
     == [' ', '"', ':', '[']
   expect rule_step("").line() == `  "": reject`
+}
+
+// Reads a list of missing facts. Outside quotes, any comma ends a fact, and an empty one is unseen.
+fn facts_in(list: Str) -> List<Text>? {
+  var facts = List<Text>(), rest = list
+  loop {
+    if rest.starts_with("\"") {
+      (fact, after) = try cut_quoted(rest)
+      facts.push(fact)
+      rest = after
+    } else {
+      fact = rest.cut(',').0
+      if fact.is_empty() { return none }
+      facts.push(fact)
+      rest = rest[fact.size..]
+    }
+
+    if rest.is_empty() { return facts }
+    rest = try rest.strip_prefix(", ")
+  }
+}
+
+fn expect_facts_read_back<Fact: Shown + Copy + Owned>(name: Str, missing: List<Fact>) {
+  if missing.is_empty() { return }
+
+  verdict = Verdict.undetermined(:might_accept)
+  line = Step { name, depth: 0, verdict, carried: false, kind: :rule(missing) }.line()
+  reading = reading_of(line) else panic("the line can't be read")
+  expect reading.name == printf.replace_control_chars(name)
+
+  start = ": undetermined (might accept), missing "
+  expect reading.rest.starts_with(start)
+  expect facts_in(reading.rest[start.size..])
+    == missing.map(fact => printf.replace_control_chars("{fact}"))
+}
+
+test "a line gives back each missing fact, whatever it holds" (
+  name: List<u8>,
+  facts: List<List<u8>>,
+  any_facts: List<Text>,
+) {
+  expect_facts_read_back(pieced(name), facts.map(choices => pieced(choices)))
+  expect_facts_read_back(pieced(name), any_facts)
+}
+
+// Some of these print with a comma or a quote mark that none of their parts has.
+type Check = signed | tag(Text) | between(Int, Int) | one_of(List<Text>)
+
+test "a line gives back each missing fact that isn't a text, as it prints" (checks: List<Check>) {
+  expect_facts_read_back("a", checks)
 }
