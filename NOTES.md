@@ -21,6 +21,7 @@ None.
 15. A group doesn't fall back where settling an undetermined member could give another verdict.
 16. A group doesn't fall back over an exactly-one conflict, since that would hide a fault in the policy.
 17. Whatever characters a name has, it can't make its line read as being at another depth.
+18. A step's name and each of its missing facts can be read back from its line in just one way, apart from control characters.
 
 ## Other rules that a user would notice
 - An inner group may overrule a possible rejection by its own method, just as it would an outright one.

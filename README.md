@@ -188,7 +188,9 @@ In that text, the indent stops growing at 32 levels, and a deeper line starts wi
 - It isn't empty, and doesn't start with a space.
 - It has no `:`, `[` or `"`.
 
-Any other name is put in quotes, as in JSON, and its letters stay readable, as in `"équipe"`. Missing facts come last, as they print, so one that has a comma can read as two. A control character in a name or a fact, such as a line break, is shown as U+FFFD.
+Any other name is put in quotes, as in JSON, and its letters stay readable, as in `"équipe"`.
+
+Missing facts come last, as they print. One is put in quotes in the same way if it's empty, has a comma, or starts with `"`. A control character in a name or a fact, such as a line break, is shown as U+FFFD. Apart from that, a step's name and each of its missing facts can be read back from its line in just one way.
 
 Look-alike characters inside quotes or in a missing fact can still fool the eye. The text is for people, and a program should read `decision.trace`.
 
@@ -244,7 +246,7 @@ The laws are in proved.stet, and the claims on `decide` and `gather_needed_facts
 - Gathering only what's needed gives the same verdict and duties as looking up everything, if your lookup's answers don't depend on what was asked before. Facts that you gave take the place of its answers. This one is **checked on every call**: before it returns, `gather_needed_facts` decides on what it has, and panics if a fact is needed that it hasn't asked about. It's proved that passing that check is enough, and only tested that it always passes.
 
 ## What's only tested
-- The rest of what `explain` says: that it has each step's line, that a line gives the step's own name and verdict, and the number in `[depth 33]`. steps.tests reads lines back, with every Unicode character in a name.
+- The rest of what `explain` says: that it has each step's line, that a line gives the step's own name, verdict and missing facts, and the number in `[depth 33]`. steps.tests reads lines back, with generated names and facts, and with every Unicode character in a name.
 - The order of the missing facts, in a decision and in a step, and the order in which `gather_facts` asks.
 - The order of the needed facts.
 - That `gather_needed_facts` asks only about needed facts, in the right order, and doesn't stop too soon. tests/gathering.tests compares each question with a fresh decision, on 6,000 random policies with fallbacks and 6,000 without.

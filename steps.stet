@@ -37,7 +37,7 @@ pub fn Step.line<Fact: Shown>(self) -> Text {
   cause = if @fell_back { ", by fallback" } else { "" }
   rest = match @kind {
     :rule([]) => ": {said}"
-    :rule(missing) => ": {said}, missing {missing.map(fact => "{fact}").join(", ")}"
+    :rule(missing) => ": {said}, missing {missing.map(fact => shown_fact("{fact}")).join(", ")}"
     :group(method) => " [{method_words(method)}]: {said}{cause}"
     :conflict => " [{method_words(:exactly_one)}]: {said}, several members apply"
   }
@@ -59,8 +59,17 @@ fn shown_name(name: Str) -> Text {
   is_plain = not name.is_empty()
     and not name.starts_with(" ")
     and name.bytes.all(byte => byte is ' '..='~' and byte is not (':' | '[' | '"'))
-  if is_plain { name } else { json.quote(printf.replace_control_chars(name)) }
+  if is_plain { name } else { in_quotes(name) }
 }
+
+// A missing fact is put in quotes if it could pass for no fact, for several, or for one in quotes.
+fn shown_fact(take printed: Text) -> Text {
+  is_unclear = printed.is_empty() or printed.has(',') or printed.starts_with("\"")
+  if is_unclear { in_quotes(printed) } else { printed }
+}
+
+// Control characters are replaced first, so that they're shown as U+FFFD and not as escapes.
+fn in_quotes(text: Str) -> Text { json.quote(printf.replace_control_chars(text)) }
 
 table verdict_words(verdict: Verdict) -> Str {
   :accept                         => "accept"

@@ -153,12 +153,19 @@ test "one missing fact can't read as two, or as none" {
     == `a: undetermined (might accept), missing "q, by fallback", r, "", "\"s\"", tag("é")`
 }
 
+test "any other missing fact is shown as it prints, apart from control characters" {
+  fact = each("équipe", " a ", "a: b [c]", `a"b\`, "a\nb")
+  policy = Policy<Text, Int>.rule(Rule { name: "a", effect: :accept, when: :fact(fact) })
+  expect policy.decide(Map()).explain()
+    == "a: undetermined (might accept), missing {fact.replace("\n", "\u{fffd}")}"
+}
+
 test "a line break in a name or a fact can't forge a step" {
   forged = "a\nsigned: accept, carried"
   policy = Policy<Text, Int>.rule(Rule { name: forged, effect: :reject, when: :fact(forged) })
   decision = policy.decide(Map())
   shown = "a\u{fffd}signed: accept, carried"
-  expect decision.explain() == "\"{shown}\": undetermined (might reject), missing {shown}"
+  expect decision.explain() == "\"{shown}\": undetermined (might reject), missing \"{shown}\""
   expect decision.trace[0].name == forged and decision.missing == [forged]
 }
 
