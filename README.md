@@ -194,9 +194,14 @@ Missing facts come last, as they print. One is put in quotes in the same way if 
 
 Look-alike characters inside quotes or in a missing fact can still fool the eye. The text is for people, and a program should read `decision.trace`.
 
-The package reads and writes nothing itself. Deciding on a million rules takes under half a second, and gathering a needed fact for each takes about two seconds.
+The package reads and writes nothing itself. **Longer facts cost more time,** since they're hashed and copied. These times are for one group of a million rules, each with a short name, one duty and a missing fact of its own. They were measured in an optimized native build on an x86-64 server, with a lookup that answers at once.
 
-It recurses over the policy, so nesting that's deep enough overflows the stack, which is a panic. In a native build, 100,000 levels work and a million don't. In JavaScript, 2,000 work and 5,000 don't, and a browser may have less room. If you read policies from outside, limit their depth as you read them. `stet add` reports "7 calls of `panic` and 12 unproved guards that could panic". Ten of the guards are this check of the stack. The other two are on counts, and they and the calls of `panic` are in `gather_needed_facts`, where only a bug in this package could set them off.
+| Each fact is | `decide` | `gather_needed_facts`, asking about every fact |
+|-|-|-|
+| A number | About 0.4 s | About 1 s |
+| A text of 70 characters | 1 to 1.8 s | 1.2 to 1.9 s |
+
+The package recurses over the policy, so nesting that's deep enough overflows the stack, which is a panic. In a native build, 100,000 levels work and a million don't. In JavaScript, 2,000 work and 5,000 don't, and a browser may have less room. If you read policies from outside, limit their depth as you read them. `stet add` reports "7 calls of `panic` and 12 unproved guards that could panic". Ten of the guards are this check of the stack. The other two are on counts, and they and the calls of `panic` are in `gather_needed_facts`, where only a bug in this package could set them off.
 
 ## What's proved
 The laws are in proved.stet, and the claims on `decide` and `gather_needed_facts` are in verdicts.stet. They're proved with numbers as the facts and duties. Other types run the same generic code, but their own comparing, hashing and printing aren't covered.
@@ -253,6 +258,6 @@ The laws are in proved.stet, and the claims on `decide` and `gather_needed_facts
 - That a duty is owed no more times than it was owed or pending before.
 - That reordering a group keeps the same duties and missing facts, and that with no fact missing, only a conflict leaves the verdict undetermined.
 - That the examples above print what's shown, and that they and the demo go ahead only when no later fact could add a duty. test/readme.sh runs the examples.
-- Size: tests/growth.tests checks that the work and the text stay in proportion to the policy, for deep and wide ones. test/large.stet runs a million rules, and 100,000 levels of groups and of conditions, through `decide` and both ways of gathering, with and without fallbacks.
+- Size: tests/growth.tests checks that the work and the text stay in proportion to the policy, for deep and wide ones. test/large.stet runs a million rules, and 100,000 levels of groups and of conditions, through `decide` and both ways of gathering, with and without fallbacks. It also explains a million rules whose names and long text facts need quotes. The times above were measured by hand, and no test checks them.
 
 tests/model.tests compares whole decisions with a plain model, on generated policies and on every policy of two small shapes, one of them with fallbacks, and compares their text, and the gathering of needed facts, on generated ones.

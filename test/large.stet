@@ -21,6 +21,23 @@ fn check_wide(count: Size) {
   if decision.needed != decision.missing { panic("wrong needed facts") }
 }
 
+// Each rule lacks a text of 70 characters. That needs quotes, and so does the rule's name.
+fn check_long_facts(count: Size) {
+  start = "{"f".repeat(61)}, "
+  members = List.filled_by(count, number => Policy<Text, Int>.rule(Rule {
+    name: "équipe",
+    effect: :accept,
+    when: :fact(start + number.zero_pad(7)),
+  }))
+
+  policy = Policy<Text, Int>.group(Group { name: "wide", method: :rejection_first, members })
+  decision = policy.decide(Map())
+  if decision.missing.size != count or decision.needed != decision.missing { panic("wrong facts") }
+
+  expected = "\n  \"équipe\": undetermined (might accept), missing \"{start}"
+  if decision.explain().count(expected) != count { panic("wrong text") }
+}
+
 fn check_deep(levels: Size) {
   var policy = rule(7)
   for level in 0..levels {
@@ -107,6 +124,7 @@ fn check_falling_back(policy: Sample, count: Size) {
 
 fn main() {
   check_wide(1_000_000)
+  check_long_facts(1_000_000)
   check_deep(100_000)
   check_deep_condition(100_000)
   check_wide_gathering(1_000_000)
