@@ -1,18 +1,10 @@
 // Groups that fall back on accept or reject. A fact is a letter, and a duty is a word.
 
-import verdicts { Effect, Group, Method, Rule }
-import ./helpers { Sample, gathered, given, pending }
-
-fn rule(name: Str, effect: Effect, fact: Str, take duties: List<Text> = []) -> Sample {
-  :rule(Rule { name, effect, when: :fact(fact), duties })
-}
-
-fn group(name: Str, method: Method, fallback: Effect?, take members: List<Sample>) -> Sample {
-  :group(Group { name, method, members, fallback })
-}
+import verdicts { Effect, Method }
+import ./helpers { Sample, gathered, given, group, pending, rule }
 
 fn release() -> Sample {
-  group("release", :rejection_first, :accept, [rule("embargo", :reject, "e", ["legal"])])
+  group("release", :rejection_first, :accept, [rule("embargo", :reject, :fact("e"), ["legal"])])
 }
 
 test "a group falls back when its rules are silent" {
@@ -42,9 +34,9 @@ test "an empty group gives its fallback, and no duties" {
 
 test "a fallback reject overrules another team's accept, and blocks its duties" {
   policy = group("top", :rejection_first, none, [
-    rule("signed", :accept, "s", ["record"]),
-    rule("export", :accept, "x", ["customs"]),
-    group("licence", :acceptance_first, :reject, [rule("open", :accept, "o", ["credit"])]),
+    rule("signed", :accept, :fact("s"), ["record"]),
+    rule("export", :accept, :fact("x"), ["customs"]),
+    group("licence", :acceptance_first, :reject, [rule("open", :accept, :fact("o"), ["credit"])]),
   ])
   closed = policy.decide(given("s", "o"))
   expect closed.verdict == :reject and closed.duties == [] and closed.missing == ["x"]
@@ -57,8 +49,8 @@ test "a fallback reject overrules another team's accept, and blocks its duties" 
 
 test "a fallback wins a first-applicable group" {
   policy = group("top", :first_applicable, none, [
-    group("storage", :first_applicable, :accept, [rule("size", :reject, "b", ["warn"])]),
-    rule("late", :reject, "z", ["notify"]),
+    group("storage", :first_applicable, :accept, [rule("size", :reject, :fact("b"), ["warn"])]),
+    rule("late", :reject, :fact("z"), ["notify"]),
   ])
   decision = policy.decide(given("", "b"))
   expect decision.verdict == :accept and decision.duties == [] and decision.missing == ["z"]
@@ -67,12 +59,10 @@ test "a fallback wins a first-applicable group" {
 }
 
 fn team() -> Sample {
-  group("team", :rejection_first, :accept, [rule("size", :reject, "b", ["warn"])])
+  group("team", :rejection_first, :accept, [rule("size", :reject, :fact("b"), ["warn"])])
 }
 
-fn embargo() -> Sample {
-  :rule(Rule { name: "embargo", effect: :reject, when: :always, duties: ["legal"] })
-}
+fn embargo() -> Sample { rule("embargo", :reject, :always, ["legal"]) }
 
 test "an embargo after a member with a fallback doesn't count in a first-applicable group" {
   decision = group("top", :first_applicable, none, [team(), embargo()]).decide(given("", "b"))
@@ -90,13 +80,14 @@ test "an embargo counts if it comes first, or if the group is rejection first" {
 }
 
 test "gathering may look up the facts of a member that a fallback shuts out" {
-  policy = group("top", :first_applicable, none, [team(), rule("late", :reject, "z", ["notify"])])
+  policy =
+    group("top", :first_applicable, none, [team(), rule("late", :reject, :fact("z"), ["notify"])])
   expect gathered(policy, given(""), given("z")) == ("b z", given("z"))
 }
 
 test "a fallback counts as a member that applies in an exactly-one group" {
   policy = group("route", :exactly_one, :reject, [
-    :rule(Rule { name: "first", effect: :accept, when: :always, duties: ["one"] }),
+    rule("first", :accept, :always, ["one"]),
     group("rest", :rejection_first, :accept, []),
   ])
   decision = policy.decide(given(""))
@@ -111,8 +102,8 @@ test "a fallback counts as a member that applies in an exactly-one group" {
 
 test "an inner fallback can be overruled by a rule, but not by an outer fallback" {
   policy = group("entry", :acceptance_first, :accept, [
-    rule("waiver", :accept, "w", ["log"]),
-    group("checks", :rejection_first, :reject, [rule("signed", :accept, "s", ["record"])]),
+    rule("waiver", :accept, :fact("w"), ["log"]),
+    group("checks", :rejection_first, :reject, [rule("signed", :accept, :fact("s"), ["record"])]),
   ])
   waived = policy.decide(given("w", "s"))
   expect waived.verdict == :accept and waived.duties == ["log"]
@@ -139,8 +130,8 @@ test "a fallback doesn't accept while an embargo can't be checked" {
 
 test "a fallback that may yet reject keeps the top from accepting" {
   policy = group("top", :rejection_first, none, [
-    rule("signed", :accept, "s"),
-    group("licence", each(Method.all), :reject, [rule("open", :accept, "o")]),
+    rule("signed", :accept, :fact("s")),
+    group("licence", each(Method.all), :reject, [rule("open", :accept, :fact("o"))]),
   ])
   decision = policy.decide(given("s"))
   expect decision.verdict == :undetermined(:might_do_either) and decision.needed == ["o"]
@@ -149,8 +140,8 @@ test "a fallback that may yet reject keeps the top from accepting" {
 test "a group falls back past rules that could only agree, and needs just those with duties" {
   effect = each(Effect.all)
   policy = group("top", each(Method.rejection_first, Method.acceptance_first), effect, [
-    rule("idle", effect, "a"),
-    rule("owing", effect, "b", ["log"]),
+    rule("idle", effect, :fact("a")),
+    rule("owing", effect, :fact("b"), ["log"]),
   ])
   decision = policy.decide(given(""))
   expect decision.verdict == effect.verdict() and decision.duties == []
@@ -160,8 +151,10 @@ test "a group falls back past rules that could only agree, and needs just those 
 }
 
 test "a first-applicable group doesn't give a fallback that one more fact would take back" {
-  policy =
-    group("top", :first_applicable, :accept, [rule("one", :accept, "a"), rule("two", :accept, "b")])
+  policy = group("top", :first_applicable, :accept, [
+    rule("one", :accept, :fact("a")),
+    rule("two", :accept, :fact("b")),
+  ])
   expect policy.decide(given("")).verdict == :undetermined(:might_accept)
   expect policy.decide(given("b")).verdict == :undetermined(:might_accept)
   expect policy.decide(given("", "a")).verdict == :accept
@@ -169,13 +162,17 @@ test "a first-applicable group doesn't give a fallback that one more fact would 
 }
 
 test "a fallback doesn't hide a conflict below it" {
-  clash = group("clash", :exactly_one, none, [rule("one", :accept, "a"), rule("two", :reject, "a")])
+  clash = group("clash", :exactly_one, none, [
+    rule("one", :accept, :fact("a")),
+    rule("two", :reject, :fact("a")),
+  ])
   decision = group("top", each(Method.all), each(Effect.all), [clash]).decide(given("a"))
   expect decision.verdict == :undetermined(:might_do_either) and decision.needed == []
 }
 
 test "a group doesn't fall back on reject while a member might accept" {
-  policy = group("licence", :acceptance_first, :reject, [rule("open", :accept, "o", ["credit"])])
+  policy =
+    group("licence", :acceptance_first, :reject, [rule("open", :accept, :fact("o"), ["credit"])])
   decision = policy.decide(given(""))
   expect decision.verdict == :undetermined(:might_do_either) and decision.duties == []
   expect decision.needed == ["o"] and not decision.trace[0].fell_back
@@ -183,8 +180,8 @@ test "a group doesn't fall back on reject while a member might accept" {
 
 test "a group doesn't fall back over a conflict, even if all of its rules agree with the fallback" {
   clash = group("clash", :exactly_one, none, [
-    :rule(Rule { name: "first", effect: :reject, when: :always, duties: ["one"] }),
-    :rule(Rule { name: "second", effect: :reject, when: :always, duties: ["two"] }),
+    rule("first", :reject, :always, ["one"]),
+    rule("second", :reject, :always, ["two"]),
   ])
   decision = group("top", :rejection_first, :reject, [clash]).decide(given(""))
   expect decision.verdict == :undetermined(:might_do_either) and decision.duties == []

@@ -1,8 +1,21 @@
 // Helpers for tests in which a fact is a letter, and a duty is a word.
 
-import verdicts { Decision, Policy }
+import verdicts { Condition, Decision, Effect, Group, Method, Policy, Rule }
 
 pub type Sample = Policy<Text, Text>
+
+pub fn rule(
+  name: Str,
+  effect: Effect,
+  take when: Condition<Text>,
+  take duties: List<Text> = [],
+) -> Sample {
+  :rule(Rule { name, effect, when, duties })
+}
+
+pub fn group(name: Str, method: Method, fallback: Effect?, take members: List<Sample>) -> Sample {
+  :group(Group { name, method, members, fallback })
+}
 
 pub fn given(true_facts: Str, false_facts: Str = "") -> Map<Text, Bool> {
   var facts = Map<Text, Bool>()

@@ -1,22 +1,14 @@
 // What a decision says is still open, and gathering only that. A fact is a letter, and a duty is a
 // word.
 
-import verdicts { Condition, Effect, Group, Method, Rule }
-import ./helpers { Sample, gathered, given, pending }
-
-fn rule(name: Str, effect: Effect, take when: Condition<Text>, take duties: List<Text>) -> Sample {
-  :rule(Rule { name, effect, when, duties })
-}
-
-fn group(method: Method, take members: List<Sample>) -> Sample {
-  :group(Group { name: "group", method, members })
-}
+import verdicts { Method }
+import ./helpers { Sample, gathered, given, group, pending, rule }
 
 test "an accept says which duty one more fact would add" {
-  policy = group(:rejection_first, [
+  policy = group("top", :rejection_first, none, [
     rule("signed", :accept, :fact("s"), ["record"]),
     rule("export", :accept, :fact("x"), ["customs"]),
-    rule("trusted", :accept, :fact("t"), []),
+    rule("trusted", :accept, :fact("t")),
   ])
   early = policy.decide(given("s"))
   expect early.verdict == :accept and early.duties == ["record"] and early.missing == ["x", "t"]
@@ -29,10 +21,10 @@ test "an accept says which duty one more fact would add" {
 }
 
 test "a reject blocks the accepts beside it, but another reject may still carry" {
-  policy = group(:rejection_first, [
+  policy = group("top", :rejection_first, none, [
     rule("embargo", :reject, :fact("e"), ["legal"]),
     rule("signed", :accept, :fact("s"), ["record"]),
-    group(:acceptance_first, [
+    group("inner", :acceptance_first, none, [
       rule("waiver", :accept, :fact("w"), ["log"]),
       rule("fee", :reject, :always, ["bill"]),
     ]),
@@ -48,9 +40,9 @@ test "a reject blocks the accepts beside it, but another reject may still carry"
 }
 
 test "a first-applicable group is open up to its first accept or reject" {
-  policy = group(:rejection_first, [
-    rule("open", :accept, :always, []),
-    group(:first_applicable, [
+  policy = group("top", :rejection_first, none, [
+    rule("open", :accept, :always),
+    group("inner", :first_applicable, none, [
       rule("urgent", :accept, :fact("u"), ["page"]),
       rule("routine", :accept, :always, ["queue"]),
       rule("late", :reject, :fact("z"), ["warn"]),
@@ -63,7 +55,7 @@ test "a first-applicable group is open up to its first accept or reject" {
 }
 
 test "an undetermined verdict has the duties of both outcomes pending" {
-  policy = group(:rejection_first, [
+  policy = group("top", :rejection_first, none, [
     rule("signed", :accept, :fact("s"), ["record"]),
     rule("embargo", :reject, :fact("e"), ["legal"]),
   ])
@@ -74,7 +66,7 @@ test "an undetermined verdict has the duties of both outcomes pending" {
 }
 
 test "an exactly-one group is open until two members apply" {
-  policy = group(:exactly_one, [
+  policy = group("top", :exactly_one, none, [
     rule("first", :accept, :fact("a"), ["one"]),
     rule("second", :accept, :fact("b"), ["two"]),
     rule("third", :reject, :fact("c"), ["three"]),
@@ -93,14 +85,15 @@ test "a pending duty is listed each time that a rule has it" {
   twice = rule("twice", :reject, :fact("a"), ["log", "bill", "log"])
   once: List<Text> = ["log, twice, reject", "bill, twice, reject", "log, twice, reject"]
   expect pending(twice.decide(given(""))) == once
-  expect pending(group(each(Method.all), [twice, twice]).decide(given(""))) == once + once
+  expect pending(group("top", each(Method.all), none, [twice, twice]).decide(given("")))
+    == once + once
   expect pending(twice.decide(given("", "a"))) == []
 }
 
 test "needed facts are in the order of the rules that matter, and of the parts that are open" {
-  policy = group(:rejection_first, [
-    rule("open", :accept, :always, []),
-    rule("idle", :accept, :all_of([:fact("c"), :fact("b")]), []),
+  policy = group("top", :rejection_first, none, [
+    rule("open", :accept, :always),
+    rule("idle", :accept, :all_of([:fact("c"), :fact("b")])),
     rule("owing", :accept, :any_of([:all_of([:fact("b"), :fact("no")]), :fact("a"), :fact("b")]), [
       "log",
     ]),
@@ -111,18 +104,19 @@ test "needed facts are in the order of the rules that matter, and of the parts t
 }
 
 test "a duty can stay pending in a final decision, behind a conflict that no fact can settle" {
-  clash = group(:exactly_one, [rule("a", :accept, :always, []), rule("b", :accept, :always, [])])
-  decision =
-    group(:rejection_first, [clash, rule("open", :accept, :always, ["log"])]).decide(given(""))
+  clash =
+    group("clash", :exactly_one, none, [rule("a", :accept, :always), rule("b", :accept, :always)])
+  decision = group("top", :rejection_first, none, [clash, rule("open", :accept, :always, ["log"])])
+    .decide(given(""))
   expect pending(decision) == ["log, open, accept"] and decision.needed == []
 }
 
 fn claims_policy() -> Sample {
-  group(:rejection_first, [
-    rule("both", :reject, :all_of([:fact("a"), :fact("b")]), []),
+  group("top", :rejection_first, none, [
+    rule("both", :reject, :all_of([:fact("a"), :fact("b")])),
     rule("claim", :reject, :fact("c"), ["legal"]),
     rule("signed", :accept, :fact("d"), ["record"]),
-    rule("expired", :reject, :fact("e"), []),
+    rule("expired", :reject, :fact("e")),
   ])
 }
 
@@ -170,18 +164,18 @@ test "gathering fails with the lookup, and asks no more" {
 }
 
 test "an answer that settles a later rule spares the lookups before it" {
-  policy = group(:rejection_first, [
+  policy = group("top", :rejection_first, none, [
     rule("both", :accept, :all_of([:fact("a"), :fact("b")]), ["record"]),
     rule("signed", :accept, :fact("c"), ["record"]),
-    rule("embargo", :reject, :fact("a"), []),
+    rule("embargo", :reject, :fact("a")),
   ])
   expect gathered(policy, given(""), given("a b c")).0 == "a"
 }
 
 test "100,000 rules that each need a fact of their own are gathered only up to the first accept" {
   set_time_limit(120s)
-  members = List.filled_by(100_000, at => rule("rule", :accept, :fact("{at}"), []))
-  policy = group(:acceptance_first, members)
+  members = List.filled_by(100_000, at => rule("rule", :accept, :fact("{at}")))
+  policy = group("top", :acceptance_first, none, members)
   first_true = each(0, 99_999)
   var asked = 0
   facts = policy.gather_needed_facts(given(""), fact => {
