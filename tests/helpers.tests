@@ -1,4 +1,4 @@
-// Helpers for tests in which a fact is a letter, and a duty is a word.
+// Helpers for tests in which facts and duties are texts.
 
 import verdicts { Condition, Decision, Effect, Group, Method, Policy, Rule }
 
@@ -13,6 +13,14 @@ pub fn rule(
   :rule(Rule { name, effect, when, duties })
 }
 
+pub fn accept_if(fact: Str, take duties: List<Text> = []) -> Sample {
+  rule("accept if {fact}", :accept, :fact(fact), duties)
+}
+
+pub fn reject_if(fact: Str, take duties: List<Text> = []) -> Sample {
+  rule("reject if {fact}", :reject, :fact(fact), duties)
+}
+
 pub fn group(name: Str, method: Method, fallback: Effect?, take members: List<Sample>) -> Sample {
   :group(Group { name, method, members, fallback })
 }
@@ -23,6 +31,9 @@ pub fn given(true_facts: Str, false_facts: Str = "") -> Map<Text, Bool> {
   for fact in false_facts.words() { facts[fact] = false }
   facts
 }
+
+// Decides with "yes" true and "no" false. Any other fact, such as "gap", is missing.
+pub fn decided(policy: Sample) -> Decision<Text, Text> { policy.decide(given("yes", "no")) }
 
 pub fn pending(decision: Decision<Text, Text>) -> List<Text> {
   decision.pending.map(entry => "{entry.duty}, {entry.rule}, {entry.effect}")
