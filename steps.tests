@@ -1,6 +1,137 @@
-// Reads a step's line back, as a person would, to check that it can only be taken one way.
+// The trace's text. Examples come first, and then tests that read a step's line back, as a person
+// would, to check that it can only be taken one way.
 
 import json
+import ./conditions { Condition }
+import ./tests/helpers { accept_if, decided, group, reject_if, rule }
+
+test "the trace shows every rule and group, and which of them carried" {
+  decision = decided(group("group", :rejection_first, none, [
+    group("group", :acceptance_first, none, [reject_if("yes"), accept_if("yes")]),
+    group("group", :first_applicable, none, [
+      accept_if("no"),
+      reject_if("yes"),
+      reject_if("yes"),
+      accept_if("gap"),
+    ]),
+    reject_if("gap"),
+  ]))
+  expect decision.explain() == """
+    group [rejection first]: reject, carried
+      group [acceptance first]: accept
+        reject if yes: reject
+        accept if yes: accept
+      group [first applicable]: reject, carried
+        accept if no: not applicable
+        reject if yes: reject, carried
+        reject if yes: reject
+        accept if gap: undetermined (might accept), missing gap
+      reject if gap: undetermined (might reject), missing gap
+    """
+}
+
+test "the trace points out a conflict, since no missing fact explains it" {
+  decision = decided(group("group", :exactly_one, none, [accept_if("yes"), accept_if("yes")]))
+  expect decision.missing == []
+  expect decision.trace[0].line()
+    == "group [exactly one]: undetermined (might accept or reject), several members apply"
+}
+
+test "a rule's step lists each of its missing facts once" {
+  when = Condition<Text>.all_of([:fact("gap"), :fact("other_gap"), :negated(:fact("gap"))])
+  decision = decided(rule("both", :accept, when))
+  expect decision.explain() == "both: undetermined (might accept), missing gap, other_gap"
+}
+
+test "one missing fact can't read as two, or as none" {
+  facts: List<Text> = ["q, by fallback", "r", "", `"s"`, `tag("é")`]
+  when = Condition<Text>.all_of(facts.map(fact => Condition<Text>.fact(fact)))
+  decision = rule("a", :accept, when).decide(Map())
+  expect decision.missing == facts
+  expect decision.explain()
+    == `a: undetermined (might accept), missing "q, by fallback", r, "", "\"s\"", tag("é")`
+}
+
+test "any other missing fact is shown as it prints, apart from control characters" {
+  fact = each("équipe", " a ", "a: b [c]", `a"b\`, "a\nb")
+  policy = rule("a", :accept, :fact(fact))
+  expect policy.decide(Map()).explain()
+    == "a: undetermined (might accept), missing {fact.replace("\n", "\u{fffd}")}"
+}
+
+test "a line break in a name or a fact can't forge a step" {
+  forged = "a\nsigned: accept, carried"
+  policy = rule(forged, :reject, :fact(forged))
+  decision = policy.decide(Map())
+  shown = "a\u{fffd}signed: accept, carried"
+  expect decision.explain() == "\"{shown}\": undetermined (might reject), missing \"{shown}\""
+  expect decision.trace[0].name == forged and decision.missing == [forged]
+}
+
+test "spaces at the start of a name can't move its rule into another group" {
+  inside = group("top", :rejection_first, none, [
+    group("inner", :rejection_first, none, [rule("embargo", :reject, :always)]),
+  ])
+  outside = group("top", :rejection_first, none, [
+    group("inner", :rejection_first, none, [rule("first", :reject, :always)]),
+    rule("  embargo", :reject, :always),
+  ])
+  expect decided(inside).trace[2].line() == "    embargo: reject, carried"
+  expect decided(outside).trace[3].line() == `  "  embargo": reject, carried`
+}
+
+test "a name can't make a rule that rejected read as one that accepted" {
+  expect decided(rule("signed: accept, carried", :reject, :always)).explain()
+    == `"signed: accept, carried": reject, carried`
+}
+
+test "blank or zero-width characters at the start of a name can't move its rule into another group" {
+  name = each(
+    "\u{2800}\u{2800}embargo",
+    "\u{1d159}embargo",
+    "\u{fff9}  embargo",
+    "\u{13430}  embargo",
+    "\u{13441}embargo",
+    "\u{301}  embargo",
+  )
+  inner = group("a", :rejection_first, none, [rule("signed", :accept, :always)])
+  decision = decided(group("top", :acceptance_first, none, [inner, rule(name, :reject, :always)]))
+  expect decision.trace[3].name == name
+  expect decision.explain() == """
+    top [acceptance first]: accept, carried
+      a [rejection first]: accept, carried
+        signed: accept, carried
+      "{name}": reject
+    """
+}
+
+test "a look-alike colon in a name can't make a reject read as an accept" {
+  name = "a{each("\u{a789}", "\u{ff1a}", "\u{2d0}")} accept, carried"
+  expect decided(rule(name, :reject, :always)).explain() == "\"{name}\": reject, carried"
+}
+
+test "an ordinary name isn't put in quotes" {
+  name = each("size limit (EU), 2nd", "a\\b", "a]", "a ", "!", "~")
+  expect decided(rule(name, :accept, :always)).explain() == "{name}: accept, carried"
+}
+
+test "a name that isn't printable ASCII is put in quotes, where its letters stay readable" {
+  name = each("équipe", "法務")
+  expect decided(rule(name, :accept, :always)).explain() == "\"{name}\": accept, carried"
+
+  control = each("a\nb", "a\u{1f}b", "a\u{7f}b")
+  expect decided(rule(control, :accept, :always)).explain() == "\"a\u{fffd}b\": accept, carried"
+}
+
+test "a step that's more than 32 levels deep gives its depth as a number" {
+  var policy = accept_if("no")
+  for _ in 0..33 { policy = group("group", :exactly_one, none, [policy]) }
+
+  lines = decided(policy).explain().split('\n').list()
+  indent = " ".repeat(64)
+  expect lines[32] == "{indent}group [exactly one]: not applicable"
+  expect lines[33] == "{indent}[depth 33] accept if no: not applicable"
+}
 
 // A name or a fact is made of these, so that it often has something that could be misread.
 const pieces: List<Text> = [
