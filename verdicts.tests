@@ -1,6 +1,6 @@
 // Examples of deciding: the verdict, the duties, the missing facts and the steps of the trace.
 
-import ./tests/helpers { accept_if, decided, given, group, reject_if, rule }
+import ./tests/helpers { accept_if, decided, group, reject_if, rule }
 
 test "a rule gives its effect only if its condition holds" {
   expect decided(accept_if("yes")).verdict == :accept
@@ -92,38 +92,6 @@ test "an undetermined verdict has no duties" {
 test "an overlap that a fact could still resolve isn't a conflict" {
   decision = decided(group("top", :exactly_one, none, [accept_if("yes"), accept_if("gap")]))
   expect decision.trace[0].kind == :group(:exactly_one)
-}
-
-test "each fact is looked up once, and one that's unavailable is left out" {
-  when =
-    Condition<Text>.all_of([:always, :negated(:fact("no")), :any_of([:fact("gap"), :fact("yes")])])
-  inner = group("inner", :exactly_one, none, [rule("nested", :reject, when)])
-  var asked = List<Text>()
-  facts = group("top", :rejection_first, none, [accept_if("yes"), inner, reject_if("gap")])
-    .gather_facts(fact => {
-      asked.push(fact)
-      if fact == "gap" { none } else { fact == "yes" }
-    })
-
-  expect asked == ["yes", "no", "gap"]
-  expect facts == given("yes", "no")
-}
-
-test "rules that share a fact see one answer, even if the lookup would change its mind" {
-  policy = group("top", :rejection_first, none, [reject_if("gap"), accept_if("gap")])
-  var calls = 0
-  facts = policy.gather_facts(_ => {
-    calls += 1
-    if calls == 1 { none } else { false }
-  })
-
-  expect facts.is_empty() and policy.decide(facts).missing == ["gap"]
-}
-
-data Outage {}
-
-test "a lookup that fails isn't taken for an unavailable fact" {
-  expect accept_if("yes").gather_facts(_ => fail Outage {}) fails Outage {}
 }
 
 test "one possible rejection is noticed among 100,000 accepts" {

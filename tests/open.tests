@@ -1,8 +1,7 @@
-// What a decision says is still open, and gathering only that. A fact is a letter, and a duty is a
-// word.
+// What a decision says is still open. A fact is a letter, and a duty is a word.
 
 import verdicts { Method }
-import ./helpers { Sample, gathered, given, group, pending, rule }
+import ./helpers { given, group, pending, rule }
 
 test "an accept says which duty one more fact would add" {
   policy = group("top", :rejection_first, none, [
@@ -109,82 +108,4 @@ test "a duty can stay pending in a final decision, behind a conflict that no fac
   decision = group("top", :rejection_first, none, [clash, rule("open", :accept, :always, ["log"])])
     .decide(given(""))
   expect pending(decision) == ["log, open, accept"] and decision.needed == []
-}
-
-fn claims_policy() -> Sample {
-  group("top", :rejection_first, none, [
-    rule("both", :reject, :all_of([:fact("a"), :fact("b")])),
-    rule("claim", :reject, :fact("c"), ["legal"]),
-    rule("signed", :accept, :fact("d"), ["record"]),
-    rule("expired", :reject, :fact("e")),
-  ])
-}
-
-test "gathering stops once nothing is needed" {
-  (asked, facts) = gathered(claims_policy(), given(""), given("b c d e", "a"))
-  expect asked == "a c" and facts == given("c", "a")
-
-  decision = claims_policy().decide(facts)
-  expect decision.verdict == :reject and decision.duties == ["legal"]
-  expect decision.missing == ["d", "e"] and pending(decision) == [] and decision.needed == []
-}
-
-test "gathering goes on past a fact that's unavailable" {
-  (asked, facts) = gathered(claims_policy(), given(""), given("b d", "c e"))
-  expect asked == "a b c d e" and facts == given("b d", "c e")
-
-  decision = claims_policy().decide(facts)
-  expect decision.verdict == :undetermined(:might_do_either)
-  expect pending(decision) == ["record, signed, accept"] and decision.needed == ["a"]
-}
-
-test "gathering starts from the facts that I have" {
-  (asked, facts) = gathered(claims_policy(), given("e"), given("", "c"))
-  expect asked == "c" and facts == given("e", "c")
-
-  decision = claims_policy().decide(facts)
-  expect decision.verdict == :reject and decision.duties == []
-}
-
-test "gathering keeps a fact of mine that the policy doesn't mention" {
-  expect gathered(claims_policy(), given("c z"), given("", "c z")) == ("", given("c z"))
-}
-
-data Outage { fact: Text }
-
-test "gathering fails with the lookup, and asks no more" {
-  var asked = List<Text>()
-  expect claims_policy().gather_needed_facts(given(""), fact => {
-    asked.push(fact)
-    if fact == "b" { fail Outage { fact } }
-    true
-  }) fails Outage { fact: "b" }
-
-  expect asked == ["a", "b"]
-}
-
-test "an answer that settles a later rule spares the lookups before it" {
-  policy = group("top", :rejection_first, none, [
-    rule("both", :accept, :all_of([:fact("a"), :fact("b")]), ["record"]),
-    rule("signed", :accept, :fact("c"), ["record"]),
-    rule("embargo", :reject, :fact("a")),
-  ])
-  expect gathered(policy, given(""), given("a b c")).0 == "a"
-}
-
-test "100,000 rules that each need a fact of their own are gathered only up to the first accept" {
-  set_time_limit(120s)
-  members = List.filled_by(100_000, at => rule("rule", :accept, :fact("{at}")))
-  policy = group("top", :acceptance_first, none, members)
-  first_true = each(0, 99_999)
-  var asked = 0
-  facts = policy.gather_needed_facts(given(""), fact => {
-    expect fact == "{asked}"
-    asked += 1
-    asked > first_true
-  })
-
-  expect asked == first_true + 1
-  decision = policy.decide(facts)
-  expect decision.verdict == :accept and pending(decision) == [] and decision.needed == []
 }
