@@ -1,6 +1,6 @@
 // Runs the largest policies that README.md promises through a built program.
 
-import verdicts { Condition, Group, Method, Policy, Rule }
+import verdicts { Condition, Effect, Group, Method, Policy, Rule }
 
 type Sample = Policy<Int, Int>
 
@@ -9,9 +9,31 @@ fn rule(number: Int) -> Sample {
 }
 
 // Each rule has a fact of its own, so work that's quadratic in the facts wouldn't finish.
-fn check_wide(count: Size) {
+fn wide_group(count: Size, method: Method, fallback: Effect?) -> Sample {
   members = List.filled_by(count, number => rule(number))
-  policy: Sample = :group(Group { name: "wide", method: :rejection_first, members })
+  :group(Group { name: "wide", method, members, fallback })
+}
+
+// Each level has a rule of its own, and the levels take turns at the methods.
+fn deep_group(levels: Size, methods: [Method], fallback: Effect?) -> Sample {
+  var policy = rule(0)
+  for level in 1..levels {
+    method = methods[level % methods.size]
+    policy = :group(Group { name: "deep", method, members: [policy, rule(level)], fallback })
+  }
+
+  policy
+}
+
+// Each level of the rule's condition has a fact of its own.
+fn deep_rule(levels: Size) -> Sample {
+  var when = Condition<Int>.fact(0)
+  for level in 1..levels { when = :any_of([when, :fact(level)]) }
+  :rule(Rule { name: "deep", effect: :accept, when })
+}
+
+fn check_wide(count: Size) {
+  policy = wide_group(count, :rejection_first, none)
   decision = policy.decide(policy.gather_facts(fact => if fact % 2 == 0 { true } else { none }))
   if decision.verdict is not :accept { panic("wrong verdict") }
   if decision.duties != List.filled_by(count / 2, at => 2 * at) { panic("wrong duties") }
@@ -61,8 +83,8 @@ fn check_deep_condition(levels: Size) {
   if decision.missing != List.filled_by(levels, fact => fact) { panic("wrong facts") }
 }
 
-// Only the last fact is true, so every one has to be asked about, in order.
 fn check_gathering(policy: Sample, count: Size) {
+  // Only the last fact is true, so every one has to be asked about, in order.
   var asked = 0
   facts = policy.gather_needed_facts(Map(), fact => {
     if fact != asked { panic("wrong question") }
@@ -73,53 +95,15 @@ fn check_gathering(policy: Sample, count: Size) {
   decision = policy.decide(facts)
   if asked != count or decision.verdict is not :accept { panic("wrong decision") }
   if not decision.pending.is_empty() or not decision.needed.is_empty() { panic("not final") }
-}
 
-fn check_wide_gathering(count: Size) {
-  members = List.filled_by(count, number => rule(number))
-  check_gathering(:group(Group { name: "wide", method: :acceptance_first, members }), count)
-}
+  // If no fact is true, only the innermost group can fall back, and those above it agree with it.
+  fallback = if policy is :group(top) { top.fallback } else { none }
+  silent = policy.decide(policy.gather_facts(_ => false))
+  if silent.verdict != (fallback?.verdict() else :not_applicable) { panic("wrong verdict") }
+  if not silent.duties.is_empty() { panic("wrong duties") }
 
-// Each level has a rule of its own, or a part of a condition.
-fn check_deep_gathering(levels: Size) {
-  var policy = rule(0), when = Condition<Int>.fact(0)
-  for level in 1..levels {
-    policy =
-      :group(Group { name: "deep", method: Method.all[level % 4], members: [policy, rule(level)] })
-    when = :any_of([when, :fact(level)])
-  }
-
-  check_gathering(policy, levels)
-  check_gathering(:rule(Rule { name: "deep", effect: :accept, when }), levels)
-}
-
-// Each rule is in a group that falls back on reject, so only a true fact gives an accept.
-fn check_fallbacks(count: Size, levels: Size) {
-  members = List.filled_by(count, number => rule(number))
-  check_falling_back(
-    :group(Group { name: "wide", method: :acceptance_first, members, fallback: :reject }),
-    count,
-  )
-
-  var policy = rule(0)
-  for level in 1..levels {
-    policy = :group(Group {
-      name: "deep",
-      method: :acceptance_first,
-      members: [policy, rule(level)],
-      fallback: :reject,
-    })
-  }
-
-  check_falling_back(policy, levels)
-}
-
-fn check_falling_back(policy: Sample, count: Size) {
-  check_gathering(policy, count)
-
-  decision = policy.decide(policy.gather_facts(_ => false))
-  if decision.verdict is not :reject or not decision.duties.is_empty() { panic("wrong decision") }
-  if decision.explain().count(", by fallback") != 1 { panic("wrong text") }
+  marks = if fallback is none { 0 } else { 1 }
+  if silent.explain().count(", by fallback") != marks { panic("wrong text") }
 }
 
 fn main() {
@@ -127,7 +111,10 @@ fn main() {
   check_long_facts(1_000_000)
   check_deep(100_000)
   check_deep_condition(100_000)
-  check_wide_gathering(1_000_000)
-  check_deep_gathering(100_000)
-  check_fallbacks(1_000_000, 100_000)
+
+  check_gathering(wide_group(1_000_000, :acceptance_first, none), 1_000_000)
+  check_gathering(wide_group(1_000_000, :acceptance_first, :reject), 1_000_000)
+  check_gathering(deep_group(100_000, Method.all, none), 100_000)
+  check_gathering(deep_group(100_000, [:acceptance_first], :reject), 100_000)
+  check_gathering(deep_rule(100_000), 100_000)
 }

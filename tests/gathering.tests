@@ -132,7 +132,13 @@ fn random_condition(edit rng: random.Rng, fact_count: Int, depth: Int) -> Condit
   if rng.below(2) == 0 { :all_of(parts) } else { :any_of(parts) }
 }
 
-fn random_policy(edit rng: random.Rng, fact_count: Int, depth: Int) -> Policy<Int, Int> {
+// With `has_fallbacks`, about two groups in three have one.
+fn random_policy(
+  edit rng: random.Rng,
+  fact_count: Int,
+  has_fallbacks: Bool,
+  depth: Int,
+) -> Policy<Int, Int> {
   if depth == 0 or rng.below(4) == 0 {
     effect = Effect.all[rng.below(2)]
     when = random_condition(edit rng, fact_count, 3)
@@ -140,15 +146,10 @@ fn random_policy(edit rng: random.Rng, fact_count: Int, depth: Int) -> Policy<In
     return :rule(Rule { name: "rule", effect, when, duties })
   }
 
-  members = List.filled_by(rng.below(5), _ => random_policy(edit rng, fact_count, depth - 1))
-  :group(Group { name: "group", method: Method.all[rng.below(4)], members })
-}
-
-// Gives about two groups in three a fallback.
-fn with_fallbacks(edit rng: random.Rng, policy: Policy<Int, Int>) -> Policy<Int, Int> {
-  :group(group) = policy else return policy
-  members = group.members.map(member => with_fallbacks(edit rng, member))
-  :group(Group { ..group, members, fallback: Effect.all.get(rng.below(3)) })
+  members =
+    List.filled_by(rng.below(5), _ => random_policy(edit rng, fact_count, has_fallbacks, depth - 1))
+  fallback = if has_fallbacks { Effect.all.get(rng.below(3)) } else { none }
+  :group(Group { name: "group", method: Method.all[rng.below(4)], members, fallback })
 }
 
 fn random_facts(edit rng: random.Rng, fact_count: Int, percent_known: Int) -> Map<Int, Bool> {
@@ -166,8 +167,7 @@ test "each question is the first needed fact that's left, and nothing is lost by
   has_fallbacks = each(false, true)
   var rng = random.new(u64(fact_count))
   for _ in 0..2_000 {
-    var policy = random_policy(edit rng, fact_count, 4)
-    if has_fallbacks { policy = with_fallbacks(edit rng, policy) }
+    policy = random_policy(edit rng, fact_count, has_fallbacks, 4)
     given = random_facts(edit rng, fact_count, 15)
     answers = random_facts(edit rng, fact_count, 85)
 
