@@ -133,6 +133,20 @@ test "a step that's more than 32 levels deep gives its depth as a number" {
   expect lines[33] == "{indent}[depth 33] accept if no: not applicable"
 }
 
+test "a deep step keeps its quotes, its fallback and its missing facts" {
+  var policy = group("équipe", :exactly_one, :reject, [rule("late", :reject, :fact("a, b"))])
+  for _ in 0..33 { policy = group("group", :first_applicable, none, [policy]) }
+
+  decision = policy.decide(Map())
+  expect decision.verdict == :reject and decision.missing == ["a, b"] and decision.needed == []
+
+  indent = " ".repeat(64)
+  expect decision.explain().lines().last_items(2) == [
+    indent + `[depth 33] "équipe" [exactly one]: reject, carried, by fallback`,
+    indent + `[depth 34] late: undetermined (might reject), missing "a, b"`,
+  ]
+}
+
 // A name or a fact is made of these, so that it often has something that could be misread.
 const pieces: List<Text> = [
   "a",

@@ -1,6 +1,6 @@
 // Examples of deciding: the verdict, the duties, the missing facts and the steps of the trace.
 
-import ./tests/helpers { accept_if, decided, group, reject_if, rule }
+import ./tests/helpers { accept_if, decided, gathered, given, group, pending, reject_if, rule }
 
 test "a rule gives its effect only if its condition holds" {
   expect decided(accept_if("yes")).verdict == :accept
@@ -64,6 +64,20 @@ test "every rule that agrees with a rejection-first or acceptance-first group gi
   expect decided(group("top", :rejection_first, none, members)).duties
     == ["record", "notify", "record"]
   expect decided(group("top", :acceptance_first, none, members)).duties == ["thank", "file"]
+}
+
+test "all of nothing holds, any of nothing doesn't, and a shared duty is returned twice" {
+  policy = group("top", :rejection_first, none, [
+    rule("approved", :accept, :all_of([]), ["log"]),
+    rule("flagged", :reject, :any_of([]), ["legal"]),
+    rule("never", :reject, :all_of([:fact("a"), :negated(:always)]), ["warn"]),
+    rule("clear", :accept, :negated(:any_of([])), ["log"]),
+  ])
+  expect gathered(policy, given(""), given("a")) == ("", given(""))
+
+  decision = policy.decide(given(""))
+  expect decision.verdict == :accept and decision.duties == ["log", "log"]
+  expect decision.missing == [] and pending(decision) == [] and decision.needed == []
 }
 
 test "only the first applicable rule gives its duties, even if a later one agrees" {

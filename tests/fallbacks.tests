@@ -79,6 +79,20 @@ test "an embargo counts if it comes first, or if the group is rejection first" {
   expect decision.verdict == :reject and decision.duties == ["legal"]
 }
 
+test "a fallback accept overrules an embargo in an acceptance-first group" {
+  policy = group("top", :acceptance_first, none, [embargo(), team()])
+  early = policy.decide(given(""))
+  expect early.verdict == :undetermined(:might_do_either) and early.needed == ["b"]
+  expect pending(early) == ["legal, embargo, reject", "warn, size, reject"]
+
+  small = policy.decide(given("", "b"))
+  expect small.verdict == :accept and small.duties == []
+  expect pending(small) == [] and small.needed == []
+
+  large = policy.decide(given("b"))
+  expect large.verdict == :reject and large.duties == ["legal", "warn"]
+}
+
 test "gathering may look up the facts of a member that a fallback shuts out" {
   policy =
     group("top", :first_applicable, none, [team(), rule("late", :reject, :fact("z"), ["notify"])])
@@ -159,6 +173,25 @@ test "a first-applicable group doesn't give a fallback that one more fact would 
   expect policy.decide(given("b")).verdict == :undetermined(:might_accept)
   expect policy.decide(given("", "a")).verdict == :accept
   expect gathered(policy, given(""), given("b", "a")) == ("a", given("", "a"))
+}
+
+test "an exactly-one group falls back only once its members can't conflict" {
+  policy = group("route", :exactly_one, :reject, [
+    rule("air", :reject, :fact("a")),
+    rule("sea", :reject, :fact("s")),
+  ])
+  early = policy.decide(given(""))
+  expect early.verdict == :undetermined(:might_do_either) and early.needed == ["a", "s"]
+
+  expect gathered(policy, given(""), given("s", "a")) == ("a", given("", "a"))
+  by_sea = policy.decide(given("", "a"))
+  expect by_sea.verdict == :reject and by_sea.trace[0].fell_back
+  expect by_sea.missing == ["s"] and by_sea.needed == []
+
+  expect gathered(policy, given(""), given("a s")) == ("a s", given("a s"))
+  both = policy.decide(given("a s"))
+  expect both.verdict == :undetermined(:might_do_either) and both.needed == []
+  expect both.trace[0].kind == :conflict and not both.trace[0].fell_back
 }
 
 test "a fallback doesn't hide a conflict below it" {

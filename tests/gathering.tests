@@ -90,6 +90,23 @@ test "gathering fails with the lookup, and asks no more" {
   expect asked == ["a", "b"]
 }
 
+fn look_up_until_b(fact: Str, edit asked: List<Text>) -> Bool? {
+  asked.push(fact)
+  if fact == "b" { fail Outage { fact } }
+  false
+}
+
+test "a lookup that would fail does no harm if its fact isn't needed" {
+  policy = rule("all", :accept, :all_of([:fact("a"), :fact("b"), :fact("c")]))
+  var asked = List<Text>()
+  expect policy.gather_facts(fact => look_up_until_b(fact, edit asked)) fails Outage { fact: "b" }
+  expect asked == ["a", "b"]
+
+  asked.clear()
+  facts = policy.gather_needed_facts(given(""), fact => look_up_until_b(fact, edit asked))
+  expect asked == ["a"] and policy.decide(facts).verdict == :not_applicable
+}
+
 test "an answer that settles a later rule spares the lookups before it" {
   policy = group("top", :rejection_first, none, [
     rule("both", :accept, :all_of([:fact("a"), :fact("b")]), ["record"]),

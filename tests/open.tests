@@ -1,7 +1,7 @@
 // What a decision says is still open. A fact is a letter, and a duty is a word.
 
 import verdicts { Method }
-import ./helpers { given, group, pending, rule }
+import ./helpers { gathered, given, group, pending, rule }
 
 test "an accept says which duty one more fact would add" {
   policy = group("top", :rejection_first, none, [
@@ -87,6 +87,34 @@ test "a pending duty is listed each time that a rule has it" {
   expect pending(group("top", each(Method.all), none, [twice, twice]).decide(given("")))
     == once + once
   expect pending(twice.decide(given("", "a"))) == []
+}
+
+test "a fact or its negation is open until the fact is known" {
+  policy = rule("either", :accept, :any_of([:fact("x"), :negated(:fact("x"))]), ["log"])
+  early = policy.decide(given(""))
+  expect early.verdict == :undetermined(:might_accept)
+  expect early.missing == ["x"] and early.needed == ["x"]
+  expect pending(early) == ["log, either, accept"]
+
+  (asked, facts) = gathered(policy, given(""), given("", "x"))
+  late = policy.decide(facts)
+  expect asked == "x" and late.verdict == :accept and late.duties == ["log"]
+}
+
+test "two rules with one name and one duty are both pending, and only one of them carries" {
+  policy = group("top", :first_applicable, none, [
+    rule("check", :reject, :fact("m"), ["legal"]),
+    rule("check", :reject, :always, ["legal"]),
+  ])
+  early = policy.decide(given(""))
+  expect early.verdict == :undetermined(:might_reject) and early.duties == []
+  expect pending(early) == ["legal, check, reject", "legal, check, reject"]
+    and early.needed == ["m"]
+
+  holds = each(true, false)
+  late = policy.decide(if holds { given("m") } else { given("", "m") })
+  expect late.verdict == :reject and late.duties == ["legal"]
+  expect late.trace[1..].map(step => step.carried) == [holds, not holds]
 }
 
 test "needed facts are in the order of the rules that matter, and of the parts that are open" {
