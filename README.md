@@ -26,6 +26,8 @@ fn main() {
 
   facts[:is_embargoed] = false
   decision = policy.decide(facts)
+
+  // Go ahead only on an accept with no needed fact.
   if decision.verdict is :accept and decision.needed.is_empty() {
     Console.print("go ahead, and {decision.duties}")
   }
@@ -83,7 +85,13 @@ fn main() {
   })
 
   facts = Map.of_pairs([(Fact.is_signed, true), (Fact.is_open_source, false)])
-  Console.print(policy.decide(facts).explain())
+  decision = policy.decide(facts)
+  Console.print(decision.explain())
+
+  // Go ahead only on an accept with no needed fact.
+  if decision.verdict is :accept and decision.needed.is_empty() {
+    Console.print("go ahead, and {decision.duties}")
+  }
 }
 ```
 ```text
@@ -142,6 +150,7 @@ fn main() {
   // Pass `Map()` if you have no facts yet.
   decision = policy.decide(policy.gather_needed_facts(known, fact => look_up(fact)))
 
+  // Go ahead only on an accept with no needed fact.
   // Test this even after gathering, since a needed fact may have been unavailable.
   if decision.verdict is :accept and decision.needed.is_empty() {
     Console.print("final accept, with {decision.duties}")
@@ -257,7 +266,7 @@ The laws are in proved.stet, and the claims on `decide` and `gather_needed_facts
 - That `gather_needed_facts` asks only about needed facts, in the right order, and doesn't stop too soon. tests/gathering.tests compares each question with a fresh decision, on 6,000 random policies with fallbacks and 6,000 without.
 - That a duty is owed no more times than it was owed or pending before.
 - That reordering a group keeps the same duties and missing facts, and that with no fact missing, only a conflict leaves the verdict undetermined.
-- That the examples above print what's shown, and that they and the demo go ahead only when no later fact could add a duty. test/readme.sh runs the examples.
+- That the examples above print what's shown, and that they and the demo go ahead only when no later fact could add a duty. test/readme.sh runs the examples, and test/going_ahead.sh tries their endings on other decisions.
 - Size: tests/growth.tests checks that the work and the text stay in proportion to the policy, for deep and wide ones. test/large.stet runs a million rules, and 100,000 levels of groups and of conditions, through `decide` and both ways of gathering, with and without fallbacks. It also explains a million rules whose names and long text facts need quotes. The times above were measured by hand, and no test checks them.
 
 tests/model.tests compares whole decisions with a plain model, on generated policies and on every policy of two small shapes, one of them with fallbacks, and compares their text, and the gathering of needed facts, on generated ones.
