@@ -1,7 +1,7 @@
 // The laws that the package's users rely on. This file is only here for its proofs, so it can't be
 // imported. The laws are proved with numbers for the facts and the duties.
 
-part proofs/laws, proofs/open
+part proofs/law_lemmas, proofs/open_lemmas
 
 import ./combining { blocks, cannot_accept, cannot_reject, combined, concluded, sways, wins }
 import ./conditions { answer, awaits }

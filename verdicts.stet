@@ -7,7 +7,7 @@ pub module
 
 must only panic explicitly
 
-part meaning, tracing, open, proofs/outcomes
+part definitions/policies, definitions/trace, definitions/open, proofs/outcome_lemmas
 
 import ./agenda { Agenda }
 import ./combining {

@@ -1,4 +1,5 @@
-// The inductions behind the laws in proved.stet, in the same order.
+// The inductions behind the laws in proved.stet, in the same order. Those on pending duties and
+// needed facts are in open_lemmas.stet.
 
 part of proved
 
