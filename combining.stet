@@ -1,4 +1,10 @@
-// Verdicts, the four ways in which a group makes one verdict out of its members', and fallbacks.
+// Verdicts, and what a group makes of its members' verdicts:
+// - its own verdict, by one of the four methods and then its fallback;
+// - which members are winning, so that their duties are passed up;
+// - which are blocked by the others, so that their duties are no longer pending;
+// - and which are swaying it, so that the facts that they lack are needed.
+//
+// A function that's claimed to equal a definition has that definition's name, without its `spec_`.
 
 part definitions/combining
 
@@ -41,13 +47,13 @@ pub fn Verdict.might_reject(self) -> Bool {
 }
 
 // Returns the verdict of a group whose members gave these verdicts.
-pub fn conclude(method: Method, fallback: Effect?, members: [Verdict]) -> Verdict {
-  claim result == concluded(method, fallback, members)
+pub fn verdict_with_fallback(method: Method, fallback: Effect?, members: [Verdict]) -> Verdict {
+  claim result == spec_verdict_with_fallback(method, fallback, members)
 
   // A group with no fallback goes by its method alone.
-  claim if fallback is none { result == combined(method, members) }
+  claim if fallback is none { result == spec_verdict_without_fallback(method, members) }
 
-  verdict = combine(method, members)
+  verdict = verdict_without_fallback(method, members)
   effect = fallback else return verdict
   if falls_back(method, fallback, members) { return effect.verdict() }
   if members.any(member => member.is_decisive()) { return verdict }
@@ -59,7 +65,7 @@ pub fn conclude(method: Method, fallback: Effect?, members: [Verdict]) -> Verdic
 // Whether a group gives its fallback. It does if no member accepts or rejects, unless settling an
 // undetermined one could overturn that.
 pub fn falls_back(method: Method, fallback: Effect?, members: [Verdict]) -> Bool {
-  claim result == uses_fallback(method, fallback, members)
+  claim result == spec_falls_back(method, fallback, members)
 
   effect = fallback else return false
   might_agree = Verdict.undetermined(effect.doubt())
@@ -74,8 +80,8 @@ pub fn falls_back(method: Method, fallback: Effect?, members: [Verdict]) -> Bool
 }
 
 // Returns what a method makes of these verdicts, before any fallback.
-pub fn combine(method: Method, members: [Verdict]) -> Verdict {
-  claim result == combined(method, members)
+pub fn verdict_without_fallback(method: Method, members: [Verdict]) -> Verdict {
+  claim result == spec_verdict_without_fallback(method, members)
 
   // A group stays silent only if all of its members do.
   claim (result is :not_applicable) == members.all(member => member is :not_applicable)
@@ -101,11 +107,11 @@ pub fn combine(method: Method, members: [Verdict]) -> Verdict {
 // Says of each member whether its accept or reject became the group's. Every member that agrees
 // with a rejection-first or acceptance-first group counts, so that their order can't affect the
 // duties.
-pub fn winners(method: Method, members: [Verdict]) -> List<Bool> {
+pub fn winning(method: Method, members: [Verdict]) -> List<Bool> {
   claim result.size == members.size
-  claim every at in 0..members.size { result[at] == wins(method, members, at) }
+  claim every at in 0..members.size { result[at] == spec_winning(method, members, at) }
 
-  verdict = combine(method, members)
+  verdict = verdict_without_fallback(method, members)
   if not verdict.is_decisive() { return List.filled(members.size, false) }
 
   match method {
@@ -119,7 +125,7 @@ pub fn winners(method: Method, members: [Verdict]) -> List<Bool> {
 
 // Whether a group that allows only one member to apply has several that certainly do.
 pub fn is_conflict(method: Method, members: [Verdict]) -> Bool {
-  claim result == has_conflict(method, members)
+  claim result == spec_is_conflict(method, members)
 
   method is :exactly_one and members.count(member => member.is_decisive()) > 1
 }
@@ -128,7 +134,7 @@ pub fn is_conflict(method: Method, members: [Verdict]) -> Bool {
 // ever carrying.
 pub fn blocked(method: Method, members: [Verdict], effect: Effect) -> List<Bool> {
   claim result.size == members.size
-  claim every at in 0..members.size { result[at] == blocks(method, members, at, effect) }
+  claim every at in 0..members.size { result[at] == spec_blocked(method, members, at, effect) }
 
   first = members.find_where(member => is_blocker(method, member, effect)) else members.size
   last = members.find_last_where(member => is_blocker(method, member, effect)) else -1
@@ -147,10 +153,10 @@ pub table is_blocker(method: Method, member: Verdict, effect: Effect) -> Bool {
 // Says of each member whether settling it could change the group's verdict.
 pub fn swaying(method: Method, fallback: Effect?, members: [Verdict]) -> List<Bool> {
   claim result.size == members.size
-  claim every at in 0..members.size { result[at] == sways(method, fallback, members, at) }
+  claim every at in 0..members.size { result[at] == spec_swaying(method, fallback, members, at) }
 
-  is_open =
-    conclude(method, fallback, members) is :undetermined(_) and not is_conflict(method, members)
+  is_open = verdict_with_fallback(method, fallback, members) is :undetermined(_)
+    and not is_conflict(method, members)
   winner = if method is :first_applicable {
     members.find_where(member => member.is_decisive())
   } else {

@@ -3,7 +3,10 @@
 
 part proofs/law_lemmas, proofs/open_lemmas
 
-import ./combining { blocks, cannot_accept, cannot_reject, combined, concluded, sways, wins }
+import ./combining {
+  spec_blocked, cannot_accept, cannot_reject, spec_verdict_without_fallback,
+  spec_verdict_with_fallback, spec_swaying, spec_winning,
+}
 import ./conditions { answer, awaits }
 import ./verdicts {
   Condition, Effect, Group, Method, PendingDuty, Place, Policy, Standing, Step, Verdict, ask,
@@ -163,7 +166,7 @@ pub proof fn fallback_is_withheld_only_if_a_guess(
 ) {
   require not members.has(:accept), not members.has(:reject)
 
-  claim (concluded(method, fallback, members) == fallback.verdict())
+  claim (spec_verdict_with_fallback(method, fallback, members) == fallback.verdict())
       == every at in 0..members.size {
         keeps_fallback(method, fallback, members, at, :accept)
           and keeps_fallback(method, fallback, members, at, :reject)
@@ -182,7 +185,8 @@ pub spec fn keeps_fallback(
   said: Verdict,
 ) -> Bool {
   if not (0 <= at < members.size and narrows(said, members[at])) { return true }
-  concluded(method, fallback, members[..at] + [said] + members[at + 1..]) == fallback.verdict()
+  spec_verdict_with_fallback(method, fallback, members[..at] + [said] + members[at + 1..])
+    == fallback.verdict()
 }
 
 // In a first-applicable group, no member wins after one that has a fallback, itself or at any
@@ -195,7 +199,7 @@ pub proof fn fallback_shuts_out_later_members(
 ) {
   require 0 <= at < later < members.size, has_fallback(members[at])
 
-  claim not wins(:first_applicable, members.map(member => verdict_of(member, facts)), later)
+  claim not spec_winning(:first_applicable, members.map(member => verdict_of(member, facts)), later)
 
   fallback_is_passed_up(members[at], facts)
 }

@@ -1,6 +1,6 @@
 // Keeps a group's verdict up to date as its members' change, without going through them again.
 
-import ./combining { Effect, Method, Verdict, conclude, is_conflict }
+import ./combining { Effect, Method, Verdict, verdict_with_fallback, is_conflict }
 
 // How many of a group's members have each verdict. In a first-applicable group, those after the
 // first accept or reject have to be removed.
@@ -38,7 +38,7 @@ pub fn Tally.add(edit self, member: Verdict) { @counts[slot(member)] += 1 }
 
 pub fn Tally.remove(edit self, member: Verdict) { @counts[slot(member)] -= 1 }
 
-pub fn Tally.verdict(self) -> Verdict { conclude(@method, @fallback, @sample()) }
+pub fn Tally.verdict(self) -> Verdict { verdict_with_fallback(@method, @fallback, @sample()) }
 
 pub fn Tally.is_conflict(self) -> Bool { is_conflict(@method, @sample()) }
 

@@ -12,6 +12,6 @@ test "a tally gives the verdict of the members that are left in it" (
     for member in members[at + 1..] { tally.remove(member) }
   }
 
-  expect tally.verdict() == conclude(method, fallback, members)
+  expect tally.verdict() == verdict_with_fallback(method, fallback, members)
   expect tally.is_conflict() == is_conflict(method, members)
 }

@@ -11,8 +11,8 @@ part definitions/policies, definitions/trace, definitions/open, proofs/outcome_l
 
 import ./agenda { Agenda }
 import ./combining {
-  blocked, blocks, conclude, concluded, falls_back, has_conflict, is_conflict, swaying, sways,
-  uses_fallback, winners, wins,
+  blocked, spec_blocked, verdict_with_fallback, spec_verdict_with_fallback, falls_back,
+  spec_is_conflict, is_conflict, swaying, spec_swaying, spec_falls_back, winning, spec_winning,
 }
 import ./conditions
 import ./steps
@@ -275,7 +275,8 @@ fn judge<Fact: Key + Copy + Owned, Duty: Copy + Owned>(
       }
 
       proof same_duties(members.size, group.method, members, group.members, facts)
-      verdict = conclude(group.method, group.fallback, members.map(member => member.verdict))
+      verdict =
+        verdict_with_fallback(group.method, group.fallback, members.map(member => member.verdict))
       Outcome { name: group.name, verdict, source: :group(group.method, group.fallback, members) }
     }
   }
@@ -287,7 +288,7 @@ fn collect_duties<Fact, Duty: Copy + Owned>(outcome: Outcome<Fact, Duty>, edit d
   match outcome.source {
     :rule(_, own, _) => if outcome.verdict.is_decisive() { duties.extend(own) }
     :group(method, _, members) => {
-      for at, won in winners(method, members.map(member => member.verdict)) {
+      for at, won in winning(method, members.map(member => member.verdict)) {
         if won { collect_duties(members[at], edit duties) }
       }
     }
@@ -380,7 +381,7 @@ fn member_standings(group: Standing, method: Method, members: [Verdict]) -> List
   claim result.size == members.size
   claim every at in 0..members.size { result[at] == member_standing(group, method, members, at) }
 
-  won = winners(method, members)
+  won = winning(method, members)
   accepts_blocked = blocked(method, members, :accept)
   rejects_blocked = blocked(method, members, :reject)
   List.filled_by(members.size, at => Standing {
@@ -419,7 +420,7 @@ fn collect_steps<Fact: Key + Copy + Owned, Duty: Copy + Owned>(
       spec parts = members_of(policy)
       spec own = [Place { policy, depth, carried }]
       prove verdicts == parts.map(member => verdict_of(member, facts))
-      for at, won in winners(method, verdicts) {
+      for at, won in winning(method, verdicts) {
         invariant depth < trace.size
         invariant adds_steps(
           old trace,

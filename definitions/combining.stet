@@ -1,14 +1,20 @@
 // What a group makes of its members' verdicts. The claims are written in terms of these
-// definitions, which are never compiled.
+// definitions, which are never compiled. Each `spec_x` defines the function `x` in combining.stet.
+// If `x` gives an answer for every member, its definition gives the one for the member `at` a
+// position.
 
 part of combining
 
 // A group's verdict.
-pub spec fn concluded(method: Method, fallback: Effect?, members: [Verdict]) -> Verdict {
-  verdict = combined(method, members)
+pub spec fn spec_verdict_with_fallback(
+  method: Method,
+  fallback: Effect?,
+  members: [Verdict],
+) -> Verdict {
+  verdict = spec_verdict_without_fallback(method, members)
   if members.has(:accept) or members.has(:reject) { return verdict }
 
-  match (fallback, uses_fallback(method, fallback, members)) {
+  match (fallback, spec_falls_back(method, fallback, members)) {
     (none, _) => verdict
     (some(:accept), true) => :accept
     (some(:reject), true) => :reject
@@ -20,7 +26,7 @@ pub spec fn concluded(method: Method, fallback: Effect?, members: [Verdict]) -> 
 }
 
 // Whether a group's verdict comes from its fallback.
-pub spec fn uses_fallback(method: Method, fallback: Effect?, members: [Verdict]) -> Bool {
+pub spec fn spec_falls_back(method: Method, fallback: Effect?, members: [Verdict]) -> Bool {
   fallback is some(effect) and every at in 0..members.size {
     match (members[at], effect) {
       (:not_applicable, _) => true
@@ -33,7 +39,7 @@ pub spec fn uses_fallback(method: Method, fallback: Effect?, members: [Verdict])
 }
 
 // A group's verdict by its method alone.
-pub spec fn combined(method: Method, members: [Verdict]) -> Verdict {
+pub spec fn spec_verdict_without_fallback(method: Method, members: [Verdict]) -> Verdict {
   if members.all(member => member is :not_applicable) { return :not_applicable }
 
   match method {
@@ -81,16 +87,16 @@ pub spec fn cannot_accept(verdict: Verdict) -> Bool {
 }
 
 // Whether a member's verdict carries to its group.
-pub spec fn wins(method: Method, members: [Verdict], at: Int) -> Bool {
+pub spec fn spec_winning(method: Method, members: [Verdict], at: Int) -> Bool {
   0 <= at < members.size
     and members[at] is :accept | :reject
-    and members[at] == combined(method, members)
+    and members[at] == spec_verdict_without_fallback(method, members)
     and (method is not :first_applicable
       or every earlier in 0..at { members[earlier] is :not_applicable })
 }
 
 // Whether two members of an exactly-one group each accepted or rejected.
-pub spec fn has_conflict(method: Method, members: [Verdict]) -> Bool {
+pub spec fn spec_is_conflict(method: Method, members: [Verdict]) -> Bool {
   method is :exactly_one and any second in 0..members.size {
     members[second] is :accept | :reject
       and any first in 0..second { members[first] is :accept | :reject }
@@ -98,7 +104,7 @@ pub spec fn has_conflict(method: Method, members: [Verdict]) -> Bool {
 }
 
 // Whether a group blocks the rules with this effect that are in the member at this position.
-pub spec fn blocks(method: Method, members: [Verdict], at: Int, effect: Effect) -> Bool {
+pub spec fn spec_blocked(method: Method, members: [Verdict], at: Int, effect: Effect) -> Bool {
   any other in 0..members.size {
     other != at and match method {
       :rejection_first => effect is :accept and members[other] is :reject
@@ -110,11 +116,11 @@ pub spec fn blocks(method: Method, members: [Verdict], at: Int, effect: Effect) 
 }
 
 // Whether a member and its group are both undetermined, and that counts.
-pub spec fn sways(method: Method, fallback: Effect?, members: [Verdict], at: Int) -> Bool {
+pub spec fn spec_swaying(method: Method, fallback: Effect?, members: [Verdict], at: Int) -> Bool {
   0 <= at < members.size
     and members[at] is :undetermined(_)
-    and concluded(method, fallback, members) is :undetermined(_)
-    and not has_conflict(method, members)
+    and spec_verdict_with_fallback(method, fallback, members) is :undetermined(_)
+    and not spec_is_conflict(method, members)
     and (method is not :first_applicable
       or every earlier in 0..at { members[earlier] is not (:accept | :reject) })
 }

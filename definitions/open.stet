@@ -71,7 +71,7 @@ internal spec fn member_matters<Fact: Key + Copy + Owned, Duty: Copy + Owned>(
 ) -> Bool {
   verdicts = members.map(member => verdict_of(member, facts))
   0 <= at < members.size
-    and (sways(method, fallback, verdicts, at)
+    and (spec_swaying(method, fallback, verdicts, at)
       or pending_of(members[at], facts, member_standing(standing, method, verdicts, at)).size > 0)
 }
 
@@ -90,9 +90,9 @@ internal spec fn member_standing(
   at: Int,
 ) -> Standing {
   Standing {
-    carried: group.carried and wins(method, members, at),
-    accepts_blocked: group.accepts_blocked or blocks(method, members, at, :accept),
-    rejects_blocked: group.rejects_blocked or blocks(method, members, at, :reject),
+    carried: group.carried and spec_winning(method, members, at),
+    accepts_blocked: group.accepts_blocked or spec_blocked(method, members, at, :accept),
+    rejects_blocked: group.rejects_blocked or spec_blocked(method, members, at, :reject),
   }
 }
 

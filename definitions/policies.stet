@@ -16,7 +16,7 @@ pub spec fn verdict_of<Fact: Key + Copy + Owned, Duty: Copy + Owned>(
       (none, :accept) => :undetermined(:might_accept)
       (none, :reject) => :undetermined(:might_reject)
     }
-    :group(group) => concluded(
+    :group(group) => spec_verdict_with_fallback(
       group.method,
       group.fallback,
       group.members.map(member => verdict_of(member, facts)),
@@ -44,7 +44,7 @@ pub spec fn duties_of_first<Fact: Key + Copy + Owned, Duty: Copy + Owned>(
 ) -> [Duty] {
   if not (0 < count <= members.size) { return [] }
   last = count - 1
-  won = wins(method, members.map(member => verdict_of(member, facts)), last)
+  won = spec_winning(method, members.map(member => verdict_of(member, facts)), last)
   duties_of_first(last, method, members, facts)
     + if won { duties_of(members[last], facts) } else { [] }
 }

@@ -10,7 +10,7 @@ proof fn rejection_is_passed_up(policy: Sample, facts: Facts) {
     spec verdicts = group.members.map(member => verdict_of(member, facts))
     prove every at in 0..group.members.size {
       if has_possible_rejection(group.members[at], facts) and not overrules(group, at, facts) {
-        not cannot_reject(combined(group.method, verdicts))
+        not cannot_reject(spec_verdict_without_fallback(group.method, verdicts))
       }
     } by {
       rejection_is_passed_up(group.members[at], facts)
@@ -27,7 +27,7 @@ proof fn combining_keeps_rejection(method: Method, members: [Verdict], at: Int) 
   require method is not :first_applicable
     or every earlier in 0..at { members[earlier] is not :accept }
 
-  claim not cannot_reject(combined(method, members))
+  claim not cannot_reject(spec_verdict_without_fallback(method, members))
 }
 
 proof fn rejection_comes_from_below(policy: Sample, facts: Facts) {
@@ -70,7 +70,8 @@ proof fn reordering_keeps_verdict(a: Sample, b: Sample, facts: Facts) {
 proof fn combining_ignores_order(method: Method, fallback: Effect?, a: [Verdict], b: [Verdict]) {
   require method is :rejection_first | :acceptance_first, is_permutation(a, b)
 
-  claim concluded(method, fallback, a) == concluded(method, fallback, b)
+  claim spec_verdict_with_fallback(method, fallback, a)
+    == spec_verdict_with_fallback(method, fallback, b)
 }
 
 proof fn verdict_narrows(policy: Sample, facts: Facts, more: Facts) {
@@ -87,7 +88,7 @@ proof fn verdict_narrows(policy: Sample, facts: Facts, more: Facts) {
         verdict_narrows(group.members[at], facts, more)
       }
 
-      concluding_narrows(group.method, group.fallback, late, early)
+      narrows_with_fallback(group.method, group.fallback, late, early)
     }
   }
 }
@@ -110,20 +111,33 @@ proof fn answer_is_kept(condition: Condition<Int>, facts: Facts, more: Facts) {
   }
 }
 
-proof fn concluding_narrows(method: Method, fallback: Effect?, late: [Verdict], early: [Verdict]) {
+proof fn narrows_with_fallback(
+  method: Method,
+  fallback: Effect?,
+  late: [Verdict],
+  early: [Verdict],
+) {
   require late.size == early.size
   require every at in 0..early.size { narrows(late[at], early[at]) }
 
-  claim narrows(concluded(method, fallback, late), concluded(method, fallback, early))
+  claim narrows(
+    spec_verdict_with_fallback(method, fallback, late),
+    spec_verdict_with_fallback(method, fallback, early),
+  )
 
-  combining_narrows(method, late, early)
+  narrows_without_fallback(method, late, early)
 }
 
-proof fn combining_narrows(method: Method, late: [Verdict], early: [Verdict]) {
+proof fn narrows_without_fallback(method: Method, late: [Verdict], early: [Verdict]) {
   require late.size == early.size
   require every at in 0..early.size { narrows(late[at], early[at]) }
 
-  claim narrows(combined(method, late), combined(method, early)) by { cases method }
+  claim narrows(
+    spec_verdict_without_fallback(method, late),
+    spec_verdict_without_fallback(method, early),
+  ) by {
+    cases method
+  }
 }
 
 proof fn fallback_is_passed_up(policy: Sample, facts: Facts) {
@@ -159,7 +173,7 @@ proof fn duty_is_a_winners(count: Int, method: Method, members: [Sample], facts:
   require 0 <= count <= members.size
 
   claim duties_of_first(count, method, members, facts).has(duty) == any at in 0..count {
-    wins(method, members.map(member => verdict_of(member, facts)), at)
+    spec_winning(method, members.map(member => verdict_of(member, facts)), at)
       and duties_of(members[at], facts).has(duty)
   }
 
@@ -199,7 +213,9 @@ proof fn first_places_give_duties(
     == if carried { duties_of_first(count, method, members, facts) } else { [] }
   claim every place in places {
     not place.carried
-      or (carried and verdict_of(place.policy, facts) == concluded(method, fallback, verdicts))
+      or (carried
+        and verdict_of(place.policy, facts)
+          == spec_verdict_with_fallback(method, fallback, verdicts))
   }
 
   if count > 0 {
@@ -208,7 +224,7 @@ proof fn first_places_give_duties(
       members[count - 1],
       facts,
       depth + 1,
-      carried and wins(method, verdicts, count - 1),
+      carried and spec_winning(method, verdicts, count - 1),
     )
   }
 }
@@ -266,7 +282,7 @@ proof fn first_places_await(
     }
 
   if count > 0 {
-    spec won = wins(method, members.map(member => verdict_of(member, facts)), count - 1)
+    spec won = spec_winning(method, members.map(member => verdict_of(member, facts)), count - 1)
     first_places_await(count - 1, method, members, facts, depth, carried, fact)
     places_await(members[count - 1], facts, depth + 1, carried and won, fact)
   }

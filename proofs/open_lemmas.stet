@@ -30,10 +30,10 @@ proof fn winning_is_foreseen(
 ) {
   require late.size == early.size
   require every other in 0..early.size { narrows(late[other], early[other]) }
-  require concluded(method, fallback, late) == effect.verdict()
+  require spec_verdict_with_fallback(method, fallback, late) == effect.verdict()
 
-  claim if wins(method, late, at) { not blocks(method, early, at, effect) }
-  claim if wins(method, early, at) { wins(method, late, at) }
+  claim if spec_winning(method, late, at) { not spec_blocked(method, early, at, effect) }
+  claim if spec_winning(method, early, at) { spec_winning(method, late, at) }
 }
 
 proof fn members_narrow(members: [Sample], facts: Facts, more: Facts) {
@@ -82,7 +82,8 @@ proof fn first_duties_are_foreseen(
   duty: Int,
 ) {
   require 0 <= count <= members.size, extends(more, facts), not blocks_effect(standing, effect)
-  require concluded(method, fallback, verdicts_of(members, more)) == effect.verdict()
+  require spec_verdict_with_fallback(method, fallback, verdicts_of(members, more))
+    == effect.verdict()
 
   claim if duties_of_first(count, method, members, more).has(duty) {
     (standing.carried and duties_of_first(count, method, members, facts).has(duty))
@@ -100,7 +101,7 @@ proof fn first_duties_are_foreseen(
     first_duties_are_foreseen(last, method, fallback, members, facts, more, standing, effect, duty)
     members_narrow(members, facts, more)
     winning_is_foreseen(method, fallback, late, early, last, effect)
-    if wins(method, late, last) {
+    if spec_winning(method, late, last) {
       duty_is_foreseen(
         members[last],
         facts,
@@ -156,7 +157,7 @@ proof fn verdict_stays(policy: Sample, facts: Facts, more: Facts, standing: Stan
       spec late = verdicts_of(group.members, more)
       members_narrow(group.members, facts, more)
       prove every at in 0..early.size {
-        if sways(group.method, group.fallback, early, at) { late[at] == early[at] }
+        if spec_swaying(group.method, group.fallback, early, at) { late[at] == early[at] }
       } by {
         verdict_stays(
           group.members[at],
@@ -218,12 +219,15 @@ proof fn combining_stays(method: Method, fallback: Effect?, late: [Verdict], ear
   require late.size == early.size
   require every at in 0..early.size { narrows(late[at], early[at]) }
   require every at in 0..early.size {
-    if sways(method, fallback, early, at) { late[at] == early[at] }
+    if spec_swaying(method, fallback, early, at) { late[at] == early[at] }
   }
 
-  claim concluded(method, fallback, late) == concluded(method, fallback, early) by { cases method }
+  claim spec_verdict_with_fallback(method, fallback, late)
+      == spec_verdict_with_fallback(method, fallback, early) by {
+    cases method
+  }
 
-  concluding_narrows(method, fallback, late, early)
+  narrows_with_fallback(method, fallback, late, early)
 }
 
 // A part that comes to carry adds no duty if it had none pending, or if it had already carried and
@@ -256,7 +260,7 @@ proof fn duties_stay(
       } by {
         spec inner = member_standing(standing, method, early, at)
         winning_is_foreseen(method, fallback, late, early, at, effect)
-        if wins(method, late, at) {
+        if spec_winning(method, late, at) {
           if pending_of(members[at], facts, inner).size > 0 {
             // Then the member matters, so it's as it was, and had already won.
             pending_is_passed_up(members.size, method, members, facts, standing, at)
@@ -274,7 +278,11 @@ proof fn duties_stay(
 }
 
 spec fn duties_passed_up(method: Method, members: [Sample], facts: Facts, at: Int) -> [Int] {
-  if wins(method, verdicts_of(members, facts), at) { duties_of(members[at], facts) } else { [] }
+  if spec_winning(method, verdicts_of(members, facts), at) {
+    duties_of(members[at], facts)
+  } else {
+    []
+  }
 }
 
 proof fn pending_is_passed_up(

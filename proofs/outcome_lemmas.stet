@@ -16,7 +16,7 @@ spec fn duties_in_first<Fact, Duty: Copy + Owned>(
 ) -> [Duty] {
   if not (0 < count <= members.size) { return [] }
   last = count - 1
-  won = wins(method, members.map(member => member.verdict), last)
+  won = spec_winning(method, members.map(member => member.verdict), last)
   duties_in_first(last, method, members) + if won { duties_in(members[last]) } else { [] }
 }
 
