@@ -12,7 +12,7 @@ import ./verdicts {
   Condition, Effect, Group, Method, PendingDuty, Place, Policy, Standing, Step, Verdict, ask,
   blocks_effect, describes, duties_of, duties_of_first, lacks, member_matters, member_standing,
   mentions, needs, outline, pending_of, pending_of_first, places_of, places_of_first, top_standing,
-  verdict_of,
+  verdict_of, verdicts_of,
 }
 
 pub type Sample = Policy<Int, Int>
@@ -199,7 +199,7 @@ pub proof fn fallback_shuts_out_later_members(
 ) {
   require 0 <= at < later < members.size, has_fallback(members[at])
 
-  claim not spec_winning(:first_applicable, members.map(member => verdict_of(member, facts)), later)
+  claim not spec_winning(:first_applicable, verdicts_of(members, facts), later)
 
   fallback_is_passed_up(members[at], facts)
 }

@@ -333,7 +333,7 @@ fn collect_open<Fact: Key + Copy + Owned, Duty: Copy + Owned>(
       can_sway = swaying(method, fallback, verdicts)
 
       spec parts = members_of(policy)
-      prove verdicts == parts.map(member => verdict_of(member, facts))
+      prove verdicts == verdicts_of(parts, facts)
       for at, member in members {
         invariant identical(
           pending,
@@ -419,7 +419,7 @@ fn collect_steps<Fact: Key + Copy + Owned, Duty: Copy + Owned>(
 
       spec parts = members_of(policy)
       spec own = [Place { policy, depth, carried }]
-      prove verdicts == parts.map(member => verdict_of(member, facts))
+      prove verdicts == verdicts_of(parts, facts)
       for at, won in winning(method, verdicts) {
         invariant depth < trace.size
         invariant adds_steps(

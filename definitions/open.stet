@@ -32,7 +32,7 @@ internal spec fn pending_of_first<Fact: Key + Copy + Owned, Duty: Copy + Owned>(
 ) -> [PendingDuty<Duty>] {
   if not (0 < count <= members.size) { return [] }
   last = count - 1
-  inner = member_standing(standing, method, members.map(member => verdict_of(member, facts)), last)
+  inner = member_standing(standing, method, verdicts_of(members, facts), last)
   pending_of_first(last, method, members, facts, standing) + pending_of(members[last], facts, inner)
 }
 
@@ -46,7 +46,7 @@ internal spec fn needs<Fact: Key + Copy + Owned, Duty: Copy + Owned>(
   match policy {
     :rule(rule) => conditions.awaits(rule.when, facts, fact)
     :group(group) => {
-      verdicts = group.members.map(member => verdict_of(member, facts))
+      verdicts = verdicts_of(group.members, facts)
       any at in 0..group.members.size {
         member_matters(group.method, group.fallback, group.members, facts, standing, at)
           and needs(
@@ -69,7 +69,7 @@ internal spec fn member_matters<Fact: Key + Copy + Owned, Duty: Copy + Owned>(
   standing: Standing,
   at: Int,
 ) -> Bool {
-  verdicts = members.map(member => verdict_of(member, facts))
+  verdicts = verdicts_of(members, facts)
   0 <= at < members.size
     and (spec_swaying(method, fallback, verdicts, at)
       or pending_of(members[at], facts, member_standing(standing, method, verdicts, at)).size > 0)

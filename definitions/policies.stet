@@ -16,12 +16,17 @@ pub spec fn verdict_of<Fact: Key + Copy + Owned, Duty: Copy + Owned>(
       (none, :accept) => :undetermined(:might_accept)
       (none, :reject) => :undetermined(:might_reject)
     }
-    :group(group) => spec_verdict_with_fallback(
-      group.method,
-      group.fallback,
-      group.members.map(member => verdict_of(member, facts)),
-    )
+    :group(group) =>
+      spec_verdict_with_fallback(group.method, group.fallback, verdicts_of(group.members, facts))
   }
+}
+
+// The verdicts of a group's members.
+internal spec fn verdicts_of<Fact: Key + Copy + Owned, Duty: Copy + Owned>(
+  members: [Policy<Fact, Duty>],
+  facts: Map<Fact, Bool>,
+) -> [Verdict] {
+  members.map(member => verdict_of(member, facts))
 }
 
 // The duties that go with a policy's verdict.
@@ -44,7 +49,7 @@ pub spec fn duties_of_first<Fact: Key + Copy + Owned, Duty: Copy + Owned>(
 ) -> [Duty] {
   if not (0 < count <= members.size) { return [] }
   last = count - 1
-  won = spec_winning(method, members.map(member => verdict_of(member, facts)), last)
+  won = spec_winning(method, verdicts_of(members, facts), last)
   duties_of_first(last, method, members, facts)
     + if won { duties_of(members[last], facts) } else { [] }
 }

@@ -44,7 +44,7 @@ pub spec fn places_of_first<Fact: Key + Copy + Owned, Duty: Copy + Owned>(
 ) -> [Place<Fact, Duty>] {
   if not (0 < count <= members.size) { return [] }
   last = count - 1
-  won = spec_winning(method, members.map(member => verdict_of(member, facts)), last)
+  won = spec_winning(method, verdicts_of(members, facts), last)
   places_of_first(last, method, members, facts, depth, carried)
     + places_of(members[last], facts, depth + 1, carried and won)
 }
@@ -76,15 +76,9 @@ pub spec fn describes<Fact: Key + Copy + Owned, Duty: Copy + Owned>(
           missing.has(fact) == conditions.awaits(rule.when, facts, fact)
         }
       :group(group) => step.name == group.name
-        and step.fell_back == spec_falls_back(
-          group.method,
-          group.fallback,
-          group.members.map(member => verdict_of(member, facts)),
-        )
-        and if spec_is_conflict(
-          group.method,
-          group.members.map(member => verdict_of(member, facts)),
-        ) {
+        and step.fell_back
+          == spec_falls_back(group.method, group.fallback, verdicts_of(group.members, facts))
+        and if spec_is_conflict(group.method, verdicts_of(group.members, facts)) {
           step.kind is :conflict
         } else {
           step.kind is :group(method) and method == group.method

@@ -7,7 +7,7 @@ proof fn rejection_is_passed_up(policy: Sample, facts: Facts) {
   claim if has_possible_rejection(policy, facts) { not cannot_reject(verdict_of(policy, facts)) }
 
   if policy is :group(group) {
-    spec verdicts = group.members.map(member => verdict_of(member, facts))
+    spec verdicts = verdicts_of(group.members, facts)
     prove every at in 0..group.members.size {
       if has_possible_rejection(group.members[at], facts) and not overrules(group, at, facts) {
         not cannot_reject(spec_verdict_without_fallback(group.method, verdicts))
@@ -52,8 +52,8 @@ proof fn reordering_keeps_verdict(a: Sample, b: Sample, facts: Facts) {
   claim verdict_of(a, facts) == verdict_of(b, facts)
 
   if a is :group(left) and b is :group(right) {
-    spec before = left.members.map(member => verdict_of(member, facts))
-    spec after = right.members.map(member => verdict_of(member, facts))
+    spec before = verdicts_of(left.members, facts)
+    spec after = verdicts_of(right.members, facts)
     if left.method is :rejection_first | :acceptance_first
         and is_permutation(left.members, right.members) {
       // The members' verdicts are reordered just as the members are.
@@ -82,8 +82,8 @@ proof fn verdict_narrows(policy: Sample, facts: Facts, more: Facts) {
   match policy {
     :rule(rule) => answer_is_kept(rule.when, facts, more)
     :group(group) => {
-      spec early = group.members.map(member => verdict_of(member, facts))
-      spec late = group.members.map(member => verdict_of(member, more))
+      spec early = verdicts_of(group.members, facts)
+      spec late = verdicts_of(group.members, more)
       prove every at in 0..early.size { narrows(late[at], early[at]) } by {
         verdict_narrows(group.members[at], facts, more)
       }
@@ -173,7 +173,7 @@ proof fn duty_is_a_winners(count: Int, method: Method, members: [Sample], facts:
   require 0 <= count <= members.size
 
   claim duties_of_first(count, method, members, facts).has(duty) == any at in 0..count {
-    spec_winning(method, members.map(member => verdict_of(member, facts)), at)
+    spec_winning(method, verdicts_of(members, facts), at)
       and duties_of(members[at], facts).has(duty)
   }
 
@@ -208,7 +208,7 @@ proof fn first_places_give_duties(
   require 0 <= count <= members.size
 
   spec places = places_of_first(count, method, members, facts, depth, carried)
-  spec verdicts = members.map(member => verdict_of(member, facts))
+  spec verdicts = verdicts_of(members, facts)
   claim carried_duties(places)
     == if carried { duties_of_first(count, method, members, facts) } else { [] }
   claim every place in places {
@@ -282,7 +282,7 @@ proof fn first_places_await(
     }
 
   if count > 0 {
-    spec won = spec_winning(method, members.map(member => verdict_of(member, facts)), count - 1)
+    spec won = spec_winning(method, verdicts_of(members, facts), count - 1)
     first_places_await(count - 1, method, members, facts, depth, carried, fact)
     places_await(members[count - 1], facts, depth + 1, carried and won, fact)
   }
@@ -349,8 +349,7 @@ proof fn other_facts_are_ignored(policy: Sample, a: Facts, b: Facts) {
       }
 
       // The members give the same verdicts, so the same ones win.
-      prove group.members.map(member => verdict_of(member, a))
-        == group.members.map(member => verdict_of(member, b))
+      prove verdicts_of(group.members, a) == verdicts_of(group.members, b)
 
       // And each winner has the same duties.
       first_duties_are_the_same(group.members.size, group.method, group.members, a, b)
@@ -365,8 +364,7 @@ proof fn first_duties_are_the_same(
   a: Facts,
   b: Facts,
 ) {
-  require members.map(member => verdict_of(member, a))
-    == members.map(member => verdict_of(member, b))
+  require verdicts_of(members, a) == verdicts_of(members, b)
   require every member in members { duties_of(member, a) == duties_of(member, b) }
 
   claim duties_of_first(count, method, members, a) == duties_of_first(count, method, members, b)

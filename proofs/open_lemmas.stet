@@ -2,10 +2,6 @@
 
 part of proved
 
-spec fn verdicts_of(members: [Sample], facts: Facts) -> [Verdict] {
-  members.map(member => verdict_of(member, facts))
-}
-
 // Whether a part of a policy can go on to carry with this effect, once `more` is known.
 spec fn comes_to_carry(
   policy: Sample,
