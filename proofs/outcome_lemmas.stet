@@ -3,9 +3,9 @@
 part of verdicts
 
 spec fn duties_in<Fact, Duty: Copy + Owned>(outcome: Outcome<Fact, Duty>) -> [Duty] {
-  match outcome.source {
-    :rule(_, own, _) => if outcome.verdict is :accept | :reject { own } else { [] }
-    :group(method, _, members) => duties_in_first(members.size, method, members)
+  match outcome.kind {
+    :rule(rule) => if outcome.verdict is :accept | :reject { rule.duties } else { [] }
+    :group(GroupOutcome { method, members, .. }) => duties_in_first(members.size, method, members)
   }
 }
 
@@ -55,7 +55,7 @@ spec fn mirrors<Fact: Key + Copy + Owned, Duty: Copy + Owned>(
 ) -> Bool {
   outcome.verdict == verdict_of(policy, facts) and match policy {
     :rule(rule) => outcome.name == rule.name
-      and outcome.source is :rule(effect, duties, lacking)
+      and outcome.kind is :rule(RuleOutcome { effect, duties, lacking })
       and effect == rule.effect
       and if conditions.answer(rule.when, facts) == false {
         duties.is_empty()
@@ -66,7 +66,7 @@ spec fn mirrors<Fact: Key + Copy + Owned, Duty: Copy + Owned>(
         lacking.has(fact) == conditions.awaits(rule.when, facts, fact)
       }
     :group(group) => outcome.name == group.name
-      and outcome.source is :group(method, fallback, members)
+      and outcome.kind is :group(GroupOutcome { method, fallback, members })
       and method == group.method
       and fallback == group.fallback
       and members.size == group.members.size
