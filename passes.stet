@@ -1,4 +1,6 @@
-// The passes over a policy that are behind the calls in verdicts.stet.
+// The passes over a policy that are behind the calls in verdicts.stet. `decide` makes two: `judge`
+// works out the verdicts from the rules up, and `collect_findings` goes back down to find what
+// follows from them.
 
 part of verdicts
 
@@ -16,8 +18,8 @@ fn collect_facts<Fact: Key + Copy + Owned, Duty: Copy + Owned>(
   }
 }
 
-// Verdicts are worked out from the rules up, but which of them carried is only known from the top
-// down. This tree holds the first pass's answers for the second.
+// What a rule or a group said. Whether that carried is only known from the top down, so this tree
+// holds the first pass's answers for the second.
 type Outcome<Fact, Duty> { name: Text, verdict: Verdict, kind: OutcomeKind<Fact, Duty> }
 type OutcomeKind<Fact, Duty> = rule(RuleOutcome<Fact, Duty>) | group(GroupOutcome<Fact, Duty>)
 
@@ -40,7 +42,7 @@ fn judge<Fact: Key + Copy + Owned, Duty: Copy + Owned>(
   facts: Map<Fact, Bool>,
   edit missing: Set<Fact>,
 ) -> Outcome<Fact, Duty> {
-  claim matches(result, policy, facts), mirrors(result, policy, facts)
+  claim mirrors(result, policy, facts)
   claim every fact: Fact {
     missing.has(fact) == ((old missing).has(fact) or lacks(policy, facts, fact))
   }
@@ -75,32 +77,17 @@ fn judge<Fact: Key + Copy + Owned, Duty: Copy + Owned>(
       var members = List<Outcome<Fact, Duty>>()
       for at, member in group.members {
         invariant members.size == at
-          and every done in 0..at { matches(members[done], group.members[done], facts) }
         invariant every done in 0..at { mirrors(members[done], group.members[done], facts) }
 
         members.push(judge(member, facts, edit missing))
       }
 
-      proof same_duties(members.size, group.method, members, group.members, facts)
       verdict =
         verdict_with_fallback(group.method, group.fallback, members.map(member => member.verdict))
       Outcome {
         name: group.name,
         verdict,
         kind: :group(GroupOutcome { method: group.method, fallback: group.fallback, members }),
-      }
-    }
-  }
-}
-
-fn collect_duties<Fact, Duty: Copy + Owned>(outcome: Outcome<Fact, Duty>, edit duties: List<Duty>) {
-  claim identical(duties, old duties + duties_in(outcome))
-
-  match outcome.kind {
-    :rule(rule) => if outcome.verdict.is_decisive() { duties.extend(rule.duties) }
-    :group(GroupOutcome { method, members, .. }) => {
-      for at, won in winning(method, members.map(member => member.verdict)) {
-        if won { collect_duties(members[at], edit duties) }
       }
     }
   }
@@ -115,83 +102,163 @@ internal data Standing {
   rejects_blocked: Bool = false,
 }
 
-// Adds what's still open in an outcome: its pending duties, and the facts that are needed if it
-// matters, which may repeat.
-fn collect_open<Fact: Key + Copy + Owned, Duty: Copy + Owned>(
+// The lists that go into a decision, as far as they've been collected.
+type Findings<Fact, Duty: Copy + Owned> {
+  trace: List<Step<Fact>> = [],
+  duties: List<Duty> = [],
+  pending: List<PendingDuty<Duty>> = [],
+  // These may repeat.
+  needed: List<Fact> = [],
+}
+
+// Adds an outcome's steps, its owed and pending duties, and the facts that are needed if it
+// matters. `policy` and `facts` are what the outcome was made from. Only the proof reads them.
+fn collect_findings<Fact: Key + Copy + Owned, Duty: Copy + Owned>(
   outcome: Outcome<Fact, Duty>,
+  depth: Size,
   standing: Standing,
-  edit pending: List<PendingDuty<Duty>>,
-  edit needed: List<Fact>,
+  edit found: Findings<Fact, Duty>,
   policy: ProofOnly<Policy<Fact, Duty>>,
   facts: ProofOnly<Map<Fact, Bool>>,
 ) {
+  // Each group above this step is already in the trace, so the depth can't overflow.
+  require depth <= found.trace.size
   proved require mirrors(outcome, policy, facts)
+  proved require not standing.carried or outcome.verdict is :accept | :reject
 
-  claim identical(pending, old pending + pending_of(policy, facts, standing))
-  claim (old needed).size <= needed.size and identical(needed[..(old needed).size], old needed)
+  claim found.trace.size > (old found).trace.size
+  claim adds_steps(
+    (old found).trace,
+    found.trace,
+    places_of(policy, facts, depth, standing.carried),
+    facts,
+  )
+  claim identical(
+    found.duties,
+    (old found).duties + if standing.carried { duties_of(policy, facts) } else { [] },
+  )
+  claim identical(found.pending, (old found).pending + pending_of(policy, facts, standing))
+  claim conditions.only_grew((old found).needed, found.needed)
   claim every fact: Fact {
-    needed.has(fact) == ((old needed).has(fact) or needs(policy, facts, standing, fact))
+    found.needed.has(fact) == ((old found).needed.has(fact) or needs(policy, facts, standing, fact))
   }
 
   match outcome.kind {
-    :rule(RuleOutcome { effect, duties, lacking }) => {
-      needed.extend(lacking)
-      add_pending(outcome.name, effect, duties, standing, edit pending)
-    }
-    :group(GroupOutcome { method, fallback, members }) => {
+    :rule(rule) => found.add_rule(outcome, rule, depth, standing)
+    :group(group) => {
+      GroupOutcome { method, fallback, members } = group
       verdicts = members.map(member => member.verdict)
+      found.add_group(outcome, group, verdicts, depth, standing)
       standings = member_standings(standing, method, verdicts)
       can_sway = swaying(method, fallback, verdicts)
 
       spec parts = members_of(policy)
+      spec own = [Place { policy, depth, carried: standing.carried }]
       prove verdicts == verdicts_of(parts, facts)
       for at, member in members {
+        invariant depth < found.trace.size
+        invariant adds_steps(
+          (old found).trace,
+          found.trace,
+          own + places_of_first(at, method, parts, facts, depth, standing.carried),
+          facts,
+        )
         invariant identical(
-          pending,
-          old pending + pending_of_first(at, method, parts, facts, standing),
+          found.duties,
+          (old found).duties
+            + if standing.carried { duties_of_first(at, method, parts, facts) } else { [] },
+        )
+        invariant identical(
+          found.pending,
+          (old found).pending + pending_of_first(at, method, parts, facts, standing),
         )
         invariant every fact: Fact {
-          needed.has(fact)
-            == ((old needed).has(fact) or any done in 0..at {
+          found.needed.has(fact)
+            == ((old found).needed.has(fact) or any done in 0..at {
               member_matters(method, fallback, parts, facts, standing, done)
                 and needs(
                   parts[done],
                   facts,
-                  member_standing(standing, method, verdicts, done),
+                  spec_member_standing(standing, method, verdicts, done),
                   fact,
                 )
             })
         }
 
+        spec before = found.trace
+        spec done = own + places_of_first(at, method, parts, facts, depth, standing.carried)
+        spec next = places_of(parts[at], facts, depth + 1, standings[at].carried)
+
         // Whether a member matters is only known once it has been searched for pending duties.
-        (pending_before, needed_before) = (pending.size, needed.size)
-        collect_open(member, standings[at], edit pending, edit needed, proof_only(parts[at]), facts)
-        matters = can_sway[at] or pending.size > pending_before
-        if not matters { needed.truncate(needed_before) }
+        (pending_before, needed_before) = (found.pending.size, found.needed.size)
+        collect_findings(member, depth + 1, standings[at], edit found, proof_only(parts[at]), facts)
+        matters = can_sway[at] or found.pending.size > pending_before
+        if not matters { found.needed.truncate(needed_before) }
+
+        proof steps_join((old found).trace, before, found.trace, done, next, facts)
       }
     }
   }
 }
 
-// This and the next are kept apart from `collect_open`, so that each level takes less of the stack.
-fn add_pending<Duty: Copy + Owned>(
-  name: Str,
-  effect: Effect,
-  duties: [Duty],
+// This and the next two are kept apart from `collect_findings`, so that each level of nesting takes
+// less of the stack.
+fn Findings.add_rule<Fact: Key + Copy + Owned, Duty: Copy + Owned>(
+  edit self,
+  outcome: Outcome<Fact, Duty>,
+  rule: RuleOutcome<Fact, Duty>,
+  depth: Size,
   standing: Standing,
-  edit pending: List<PendingDuty<Duty>>,
 ) {
-  is_blocked = if effect is :accept { standing.accepts_blocked } else { standing.rejects_blocked }
-  if duties.is_empty() or standing.carried or is_blocked { return }
+  hint.no_inline()
+  Outcome { name, verdict, .. } = outcome
+  RuleOutcome { effect, duties, lacking } = rule
+  @trace.push(Step {
+    name,
+    depth,
+    verdict,
+    carried: standing.carried,
+    kind: :rule(Set.of(lacking).keys()),
+  })
 
-  rule = Frozen<Text>.of(name)
-  pending.append(duties.map(duty => PendingDuty { duty, rule, effect }))
+  @needed.extend(lacking)
+
+  is_blocked = if effect is :accept { standing.accepts_blocked } else { standing.rejects_blocked }
+  if standing.carried {
+    @duties.extend(duties)
+  } else if not is_blocked and not duties.is_empty() {
+    shared_name = Frozen<Text>.of(name)
+    @pending.append(duties.map(duty => PendingDuty { duty, rule: shared_name, effect }))
+  }
+}
+
+// Adds the group's own step. `members` are its members' verdicts.
+fn Findings.add_group<Fact: Key + Copy + Owned, Duty: Copy + Owned>(
+  edit self,
+  outcome: Outcome<Fact, Duty>,
+  group: GroupOutcome<Fact, Duty>,
+  members: [Verdict],
+  depth: Size,
+  standing: Standing,
+) {
+  hint.no_inline()
+  @trace.push(Step {
+    name: outcome.name,
+    depth,
+    verdict: outcome.verdict,
+    carried: standing.carried,
+    kind: if is_conflict(group.method, members) { :conflict } else { :group(group.method) },
+    fell_back: falls_back(group.method, group.fallback, members),
+  })
 }
 
 fn member_standings(group: Standing, method: Method, members: [Verdict]) -> List<Standing> {
   claim result.size == members.size
-  claim every at in 0..members.size { result[at] == member_standing(group, method, members, at) }
+  claim every at in 0..members.size {
+    result[at] == spec_member_standing(group, method, members, at)
+  }
 
+  hint.no_inline()
   won = winning(method, members)
   accepts_blocked = blocked(method, members, :accept)
   rejects_blocked = blocked(method, members, :reject)
@@ -200,59 +267,4 @@ fn member_standings(group: Standing, method: Method, members: [Verdict]) -> List
     accepts_blocked: group.accepts_blocked or accepts_blocked[at],
     rejects_blocked: group.rejects_blocked or rejects_blocked[at],
   })
-}
-
-// `policy` and `facts` are what the outcome was made from. Only the proof reads them.
-fn collect_steps<Fact: Key + Copy + Owned, Duty: Copy + Owned>(
-  outcome: Outcome<Fact, Duty>,
-  depth: Size,
-  carried: Bool,
-  edit trace: List<Step<Fact>>,
-  policy: ProofOnly<Policy<Fact, Duty>>,
-  facts: ProofOnly<Map<Fact, Bool>>,
-) {
-  // Each group above this step is already in the trace, so the depth can't overflow.
-  require depth <= trace.size
-  proved require mirrors(outcome, policy, facts)
-
-  claim trace.size > (old trace).size
-  claim adds_steps(old trace, trace, places_of(policy, facts, depth, carried), facts)
-
-  Outcome { name, verdict, .. } = outcome
-  match outcome.kind {
-    :rule(RuleOutcome { lacking, .. }) =>
-      trace.push(Step { name, depth, verdict, carried, kind: :rule(Set.of(lacking).keys()) })
-    :group(GroupOutcome { method, fallback, members }) => {
-      verdicts = members.map(member => member.verdict)
-      kind: StepKind<Fact> = if is_conflict(method, verdicts) { :conflict } else { :group(method) }
-      fell_back = falls_back(method, fallback, verdicts)
-      trace.push(Step { name, depth, verdict, carried, kind, fell_back })
-
-      spec parts = members_of(policy)
-      spec own = [Place { policy, depth, carried }]
-      prove verdicts == verdicts_of(parts, facts)
-      for at, won in winning(method, verdicts) {
-        invariant depth < trace.size
-        invariant adds_steps(
-          old trace,
-          trace,
-          own + places_of_first(at, method, parts, facts, depth, carried),
-          facts,
-        )
-
-        spec before = trace
-        spec done = own + places_of_first(at, method, parts, facts, depth, carried)
-        spec next = places_of(parts[at], facts, depth + 1, carried and won)
-        collect_steps(
-          members[at],
-          depth + 1,
-          carried and won,
-          edit trace,
-          proof_only(parts[at]),
-          facts,
-        )
-        proof steps_join(old trace, before, trace, done, next, facts)
-      }
-    }
-  }
 }

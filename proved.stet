@@ -10,7 +10,7 @@ import ./combining {
 import ./conditions { answer, awaits }
 import ./verdicts {
   Condition, Effect, Group, Method, PendingDuty, Place, Policy, Standing, Step, Verdict, ask,
-  blocks_effect, describes, duties_of, duties_of_first, lacks, member_matters, member_standing,
+  blocks_effect, describes, duties_of, duties_of_first, lacks, member_matters, spec_member_standing,
   mentions, needs, outline, pending_of, pending_of_first, places_of, places_of_first, top_standing,
   verdict_of, verdicts_of,
 }

@@ -10,6 +10,7 @@ must only panic explicitly
 part passes
 part definitions/policies, definitions/trace, definitions/open, proofs/outcome_lemmas
 
+import hint
 import ./agenda { Agenda }
 import ./combining {
   blocked, spec_blocked, verdict_with_fallback, spec_verdict_with_fallback, falls_back,
@@ -177,20 +178,12 @@ pub fn Policy.decide(self, facts: Map<Fact, Bool>) -> Decision<Fact, Duty> {
   var missing = Set<Fact>()
   outcome = judge(self, facts, edit missing)
 
-  var duties = List<Duty>(), trace = List<Step<Fact>>()
-  collect_duties(outcome, edit duties)
-  carried = outcome.verdict.is_decisive()
-  collect_steps(outcome, 0, carried, edit trace, proof_only(self), proof_only(facts))
+  var found = Findings<Fact, Duty> {}
+  standing = Standing { carried: outcome.verdict.is_decisive() }
+  collect_findings(outcome, 0, standing, edit found, proof_only(self), proof_only(facts))
+  proof no_duties_unless_decisive(self, facts)
 
-  var pending = List<PendingDuty<Duty>>(), needed = List<Fact>()
-  collect_open(
-    outcome,
-    Standing { carried },
-    edit pending,
-    edit needed,
-    proof_only(self),
-    proof_only(facts),
-  )
+  Findings { trace, duties, pending, needed } = take found
   Decision {
     verdict: outcome.verdict,
     duties,

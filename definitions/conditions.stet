@@ -48,7 +48,7 @@ pub spec fn mentions<Fact: Key + Copy>(condition: Condition<Fact>, fact: Fact) -
   }
 }
 
-spec fn only_grew<Fact: Key + Copy>(before: [Fact], after: [Fact]) -> Bool {
+pub spec fn only_grew<Fact: Key + Copy>(before: [Fact], after: [Fact]) -> Bool {
   before.size <= after.size and identical(after[..before.size], before)
 }
 

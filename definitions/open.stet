@@ -32,7 +32,7 @@ internal spec fn pending_of_first<Fact: Key + Copy + Owned, Duty: Copy + Owned>(
 ) -> [PendingDuty<Duty>] {
   if not (0 < count <= members.size) { return [] }
   last = count - 1
-  inner = member_standing(standing, method, verdicts_of(members, facts), last)
+  inner = spec_member_standing(standing, method, verdicts_of(members, facts), last)
   pending_of_first(last, method, members, facts, standing) + pending_of(members[last], facts, inner)
 }
 
@@ -52,7 +52,7 @@ internal spec fn needs<Fact: Key + Copy + Owned, Duty: Copy + Owned>(
           and needs(
             group.members[at],
             facts,
-            member_standing(standing, group.method, verdicts, at),
+            spec_member_standing(standing, group.method, verdicts, at),
             fact,
           )
       }
@@ -72,7 +72,8 @@ internal spec fn member_matters<Fact: Key + Copy + Owned, Duty: Copy + Owned>(
   verdicts = verdicts_of(members, facts)
   0 <= at < members.size
     and (spec_swaying(method, fallback, verdicts, at)
-      or pending_of(members[at], facts, member_standing(standing, method, verdicts, at)).size > 0)
+      or pending_of(members[at], facts, spec_member_standing(standing, method, verdicts, at)).size
+        > 0)
 }
 
 // The standing of a whole policy.
@@ -83,7 +84,7 @@ internal spec fn top_standing<Fact: Key + Copy + Owned, Duty: Copy + Owned>(
   Standing { carried: verdict_of(policy, facts) is :accept | :reject }
 }
 
-internal spec fn member_standing(
+internal spec fn spec_member_standing(
   group: Standing,
   method: Method,
   members: [Verdict],

@@ -102,7 +102,7 @@ proof fn first_duties_are_foreseen(
         members[last],
         facts,
         more,
-        member_standing(standing, method, early, last),
+        spec_member_standing(standing, method, early, last),
         effect,
         duty,
       )
@@ -159,7 +159,7 @@ proof fn verdict_stays(policy: Sample, facts: Facts, more: Facts, standing: Stan
           group.members[at],
           facts,
           more,
-          member_standing(standing, group.method, early, at),
+          spec_member_standing(standing, group.method, early, at),
         )
       }
 
@@ -183,7 +183,7 @@ proof fn member_learns_nothing(
       group.members[at],
       facts,
       more,
-      member_standing(standing, group.method, verdicts_of(group.members, facts), at),
+      spec_member_standing(standing, group.method, verdicts_of(group.members, facts), at),
     )
   }
 }
@@ -254,7 +254,7 @@ proof fn duties_stay(
         duties_passed_up(method, members, more, at)
           == if standing.carried { duties_passed_up(method, members, facts, at) } else { [] }
       } by {
-        spec inner = member_standing(standing, method, early, at)
+        spec inner = spec_member_standing(standing, method, early, at)
         winning_is_foreseen(method, fallback, late, early, at, effect)
         if spec_winning(method, late, at) {
           if pending_of(members[at], facts, inner).size > 0 {
@@ -291,7 +291,7 @@ proof fn pending_is_passed_up(
 ) {
   require 0 <= at < count <= members.size
 
-  spec inner = member_standing(standing, method, verdicts_of(members, facts), at)
+  spec inner = spec_member_standing(standing, method, verdicts_of(members, facts), at)
   claim pending_of(members[at], facts, inner).size
     <= pending_of_first(count, method, members, facts, standing).size
 
@@ -330,7 +330,7 @@ proof fn needed_is_lacked(policy: Sample, facts: Facts, standing: Standing, fact
       if needs(
         group.members[at],
         facts,
-        member_standing(standing, group.method, verdicts, at),
+        spec_member_standing(standing, group.method, verdicts, at),
         fact,
       ) {
         lacks(group.members[at], facts, fact)
@@ -339,7 +339,7 @@ proof fn needed_is_lacked(policy: Sample, facts: Facts, standing: Standing, fact
       needed_is_lacked(
         group.members[at],
         facts,
-        member_standing(standing, group.method, verdicts, at),
+        spec_member_standing(standing, group.method, verdicts, at),
         fact,
       )
     }

@@ -2,51 +2,7 @@
 
 part of verdicts
 
-spec fn duties_in<Fact, Duty: Copy + Owned>(outcome: Outcome<Fact, Duty>) -> [Duty] {
-  match outcome.kind {
-    :rule(rule) => if outcome.verdict is :accept | :reject { rule.duties } else { [] }
-    :group(GroupOutcome { method, members, .. }) => duties_in_first(members.size, method, members)
-  }
-}
-
-spec fn duties_in_first<Fact, Duty: Copy + Owned>(
-  count: Int,
-  method: Method,
-  members: [Outcome<Fact, Duty>],
-) -> [Duty] {
-  if not (0 < count <= members.size) { return [] }
-  last = count - 1
-  won = spec_winning(method, members.map(member => member.verdict), last)
-  duties_in_first(last, method, members) + if won { duties_in(members[last]) } else { [] }
-}
-
-spec fn matches<Fact: Key + Copy + Owned, Duty: Copy + Owned>(
-  outcome: Outcome<Fact, Duty>,
-  policy: Policy<Fact, Duty>,
-  facts: Map<Fact, Bool>,
-) -> Bool {
-  outcome.verdict == verdict_of(policy, facts)
-    and identical(duties_in(outcome), duties_of(policy, facts))
-}
-
-proof fn same_duties<Fact: Key + Copy + Owned, Duty: Copy + Owned>(
-  count: Int,
-  method: Method,
-  outcomes: [Outcome<Fact, Duty>],
-  members: [Policy<Fact, Duty>],
-  facts: Map<Fact, Bool>,
-) {
-  require outcomes.size == members.size
-  require every at in 0..members.size { matches(outcomes[at], members[at], facts) }
-  claim identical(
-    duties_in_first(count, method, outcomes),
-    duties_of_first(count, method, members, facts),
-  )
-
-  if count > 0 { same_duties(count - 1, method, outcomes, members, facts) }
-}
-
-// Whether a tree of outcomes has the policy's shape, and all that the later passes need of each
+// Whether a tree of outcomes has the policy's shape, and all that the second pass needs of each
 // part.
 spec fn mirrors<Fact: Key + Copy + Owned, Duty: Copy + Owned>(
   outcome: Outcome<Fact, Duty>,
@@ -103,4 +59,30 @@ proof fn steps_join<Fact: Key + Copy + Owned, Duty: Copy + Owned>(
   require adds_steps(start, middle, first, facts), adds_steps(middle, end, second, facts)
 
   claim adds_steps(start, end, first + second, facts)
+}
+
+// The second pass takes no duties from a policy that neither accepts nor rejects, and it has none.
+proof fn no_duties_unless_decisive<Fact: Key + Copy + Owned, Duty: Copy + Owned>(
+  policy: Policy<Fact, Duty>,
+  facts: Map<Fact, Bool>,
+) {
+  claim verdict_of(policy, facts) is :accept | :reject or duties_of(policy, facts).is_empty()
+
+  if policy is :group(group) {
+    no_duties_without_a_winner(group.members.size, group.method, group.members, facts)
+  }
+}
+
+proof fn no_duties_without_a_winner<Fact: Key + Copy + Owned, Duty: Copy + Owned>(
+  count: Int,
+  method: Method,
+  members: [Policy<Fact, Duty>],
+  facts: Map<Fact, Bool>,
+) {
+  claim duties_of_first(count, method, members, facts).is_empty()
+    or any at in 0..members.size { spec_winning(method, verdicts_of(members, facts), at) }
+
+  if count > 0 {
+    no_duties_without_a_winner(count - 1, method, members, facts)
+  }
 }
