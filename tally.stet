@@ -18,14 +18,8 @@ const kinds: [Verdict; 6] = [
 
 type Slot = Int where 0 <= it < kinds.size
 
-table slot(verdict: Verdict) -> Slot {
-  :not_applicable                 => 0
-  :undetermined(:might_accept)    => 1
-  :undetermined(:might_reject)    => 2
-  :undetermined(:might_do_either) => 3
-  :accept                         => 4
-  :reject                         => 5
-}
+// Where a verdict's count is kept.
+fn slot(verdict: Verdict) -> Slot { kinds.find(verdict) else never }
 
 // A group of this many members, which all have the same verdict.
 pub fn Tally.filled(method: Method, fallback: Effect?, size: Size, member: Verdict) -> Tally {
