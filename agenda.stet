@@ -16,6 +16,8 @@ pub type Agenda<Fact: Key + Copy + Owned> {
   nodes: List<Node<Fact>> = [],
   // The nodes that test each fact.
   tests: Map<Fact, List<Id>> = Map(),
+  // The first node that `next_needed` hasn't looked at.
+  cursor: Id = 0,
 }
 
 type Id = Size
@@ -53,18 +55,24 @@ pub fn Agenda.new<Fact: Key + Copy + Owned, Duty: Copy + Owned>(
 ) -> Agenda<Fact> {
   var agenda = Agenda<Fact> {}
   _ = agenda.add_policy(policy, none)
-  for id in 0..agenda.size() { agenda.update(id, agenda.current_verdict(id)) }
+  for id in 0..agenda.nodes.size { agenda.update(id, agenda.current_verdict(id)) }
   agenda
 }
 
-pub fn Agenda.size(self) -> Size { @nodes.size }
+// Moves on to the next place where a rule that matters is waiting for a fact, and returns that
+// fact. So a fact that's never learned may be returned again, for a later mention of it.
+pub fn Agenda.next_needed(edit self) -> Fact? {
+  while @cursor < @nodes.size {
+    node = @node(@cursor)
+    @cursor += 1
+    if node.role is :test(test) and node.verdict == unknown and node.matters { return test.fact }
+  }
 
-// Returns the fact that's named at this position, if a rule that matters is waiting for it there.
-pub fn Agenda.needed_at(self, position: Size) -> Fact? {
-  node = @node(position)
-  :test(test) = node.role else return none
-  if node.verdict == unknown and node.matters { test.fact } else { none }
+  none
 }
+
+// Each fact from `next_needed` makes this smaller, which proves that a loop over them ends.
+pub spec fn Agenda.nodes_left(self) -> Int { @nodes.size - @cursor }
 
 pub fn Agenda.learn(edit self, fact: Fact, holds: Bool) {
   ids = @tests.swap_remove(fact) else return

@@ -120,14 +120,14 @@ pub fn Policy.gather_needed_facts<Fact: Key + Copy + Owned, Duty: Copy + Owned, 
 
   var agenda = Agenda.new(self), facts = copy given, unavailable = Set<Fact>()
   for fact, holds in given { agenda.learn(fact, holds) }
-  for position in 0..agenda.size() {
-    invariant every fact, holds in given { facts.get(fact) == some(holds) }
-    invariant every fact in unavailable { not facts.has(fact) and ask<Fact>(fact) returned none }
-    invariant every fact: Fact {
-      if ask<Fact>(fact) called { facts.has(fact) or unavailable.has(fact) }
+  while agenda.next_needed() is some(fact) {
+    decreases agenda.nodes_left()
+    invariant every own, holds in given { facts.get(own) == some(holds) }
+    invariant every asked in unavailable { not facts.has(asked) and ask<Fact>(asked) returned none }
+    invariant every asked: Fact {
+      if ask<Fact>(asked) called { facts.has(asked) or unavailable.has(asked) }
     }
 
-    fact = agenda.needed_at(position) else continue
     if facts.has(fact) or unavailable.has(fact) { continue }
 
     if ask(fact, look_up) is some(holds) {
