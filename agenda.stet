@@ -21,7 +21,10 @@ pub type Agenda<Fact: Key + Copy + Owned> {
 }
 
 type Id = Size
-type Distance = Int where 1 <= it <= 1 << 56
+
+// Nodes are linked by distances and not by ids. Since none is 0, each step up or past a node makes
+// progress, which is what proves that the loops here end.
+type Distance = Size where it >= 1
 
 type Node<Fact> {
   role: Role<Fact>,
@@ -29,33 +32,46 @@ type Node<Fact> {
   // parent is just before the list.
   to_parent: Distance,
   to_end: Distance = 1,
-  // Every node starts with the widest doubt, and is narrowed from there.
-  verdict: Verdict = unknown,
+  verdict: Verdict = widest_doubt,
   // Whether its parent's verdict still depends on it.
   can_sway: Bool = true,
-  // How many of its members have a duty that isn't ruled out. A rule with such a duty has 1. Unlike
-  // a pending duty, it may have carried, but then nothing on its way to the top is undetermined.
-  owing: Size = 0,
   // When one of these changes, it does for all that's inside the node too.
   matters: Bool = true,
   accepts_blocked: Bool = false,
   rejects_blocked: Bool = false,
 }
 
-// A part of a condition accepts if it holds, and rejects if it doesn't. That makes an `:all_of` a
-// rejection-first group, and an `:any_of` an acceptance-first one.
-type Role<Fact> = group(Tally) | rule(Effect) | test(Test<Fact>)
-data Test<Fact> { fact: Fact, is_negated: Bool }
+// Every node's verdict starts as this, and is narrowed from there.
+const widest_doubt: Verdict = :undetermined(:might_do_either)
 
-const unknown: Verdict = :undetermined(:might_do_either)
+// A part of a condition accepts if it holds, and rejects if it doesn't. That makes an `:all_of` a
+// rejection-first group, and an `:any_of` an acceptance-first one. A rule's only member is its
+// condition.
+type Role<Fact> = group(GroupState) | rule(RuleState) | test(Test<Fact>)
+
+// A duty is live until its rule is blocked or turns out not to apply. Unlike a pending duty, it may
+// have carried, but then nothing on its way to the top is undetermined.
+type GroupState { tally: Tally, members_with_live_duties: Size = 0 }
+type RuleState { effect: Effect, has_live_duties: Bool }
+
+// The answer is none until the fact is learned.
+type Test<Fact> { fact: Fact, is_negated: Bool, answer: Bool? = none }
+
+fn Node.has_live_duties(self) -> Bool {
+  match @role {
+    :group(group) => group.members_with_live_duties > 0
+    :rule(rule) => rule.has_live_duties
+    :test(_) => false
+  }
+}
 
 // Starts with no fact known.
 pub fn Agenda.new<Fact: Key + Copy + Owned, Duty: Copy + Owned>(
   policy: Policy<Fact, Duty>,
 ) -> Agenda<Fact> {
   var agenda = Agenda<Fact> {}
-  _ = agenda.add_policy(policy, none)
-  for id in 0..agenda.nodes.size { agenda.update(id, agenda.current_verdict(id)) }
+  agenda.add_policy(policy, none)
+  for id in 0..agenda.nodes.size { agenda.update(id) }
   agenda
 }
 
@@ -65,7 +81,7 @@ pub fn Agenda.next_needed(edit self) -> Fact? {
   while @cursor < @nodes.size {
     node = @node(@cursor)
     @cursor += 1
-    if node.role is :test(test) and node.verdict == unknown and node.matters { return test.fact }
+    if node.role is :test(test) and test.answer is none and node.matters { return test.fact }
   }
 
   none
@@ -77,37 +93,41 @@ pub spec fn Agenda.nodes_left(self) -> Int { @nodes.size - @cursor }
 pub fn Agenda.learn(edit self, fact: Fact, holds: Bool) {
   ids = @tests.swap_remove(fact) else return
   for id in ids {
-    :test(test) = @node(id).role else panic("only tests are listed under a fact")
-    @update(id, if holds != test.is_negated { :accept } else { :reject })
+    @test(id).answer = holds
+    @update(id)
   }
 }
 
-// Returns whether the policy has any duties.
 fn Agenda.add_policy<Fact: Key + Copy + Owned, Duty: Copy + Owned>(
   edit self,
   policy: Policy<Fact, Duty>,
   parent: Id?,
-) -> Bool {
+) {
   id = @nodes.size
-  var owing: Size = 0
   match policy {
     :rule(rule) => {
-      @start(:rule(rule.effect), parent)
+      @start(
+        :rule(RuleState { effect: rule.effect, has_live_duties: not rule.duties.is_empty() }),
+        parent,
+      )
       @add_condition(rule.when, id, is_negated: false)
-      if not rule.duties.is_empty() { owing = 1 }
     }
     :group(group) => {
-      tally = Tally.filled(group.method, group.fallback, group.members.size, unknown)
-      @start(:group(tally), parent)
+      tally = Tally.filled(group.method, group.fallback, group.members.size, widest_doubt)
+      @start(:group(GroupState { tally }), parent)
+
+      var with_duties: Size = 0
       for member in group.members {
-        if @add_policy(member, id) { owing += 1 }
+        member_id = @nodes.size
+        @add_policy(member, id)
+        if @node(member_id).has_live_duties() { with_duties += 1 }
       }
+
+      @group(id).members_with_live_duties = with_duties
     }
   }
 
   @finish(id)
-  @node(id).owing = owing
-  owing > 0
 }
 
 // A negation is moved down to the tests, which swaps each `:all_of` and `:any_of` on the way.
@@ -131,12 +151,17 @@ fn Agenda.add_condition(edit self, condition: Condition<Fact>, parent: Id, is_ne
   }
 }
 
-// The tally for parts of a condition. It has one more member, which gives the answer for no parts.
-fn junction(parts: Size, needs_all: Bool) -> Tally {
-  var tally =
-    Tally.filled(if needs_all { :rejection_first } else { :acceptance_first }, none, parts, unknown)
+// The group for the parts of a condition. Its tally has one more member, which gives the answer for
+// no parts.
+fn junction(parts: Size, needs_all: Bool) -> GroupState {
+  var tally = Tally.filled(
+    if needs_all { :rejection_first } else { :acceptance_first },
+    none,
+    parts,
+    widest_doubt,
+  )
   tally.add(if needs_all { :accept } else { :reject })
-  tally
+  GroupState { tally }
 }
 
 fn Agenda.start(edit self, take role: Role<Fact>, parent: Id?) {
@@ -150,12 +175,12 @@ fn Agenda.finish(edit self, id: Id) {
   @node(id).to_end = to_end
 }
 
-// Gives a node its new verdict, and passes the change up as far as it goes.
-fn Agenda.update(edit self, start: Id, start_verdict: Verdict) {
-  var id = start, verdict = start_verdict
+// Works out a node's verdict again, and passes any change up as far as it goes.
+fn Agenda.update(edit self, start: Id) {
+  var id = start, verdict = @current_verdict(start)
   while verdict != @node(id).verdict {
     before = replace(edit @node(id).verdict, verdict)
-    if verdict is :not_applicable and @node(id).role is :rule(_) { @rule_out_duties(id) }
+    if verdict is :not_applicable { @rule_out_duties(id) }
     if verdict is not :undetermined(_) { @close(id) }
     if not @node(id).can_sway { return }
 
@@ -169,25 +194,28 @@ fn Agenda.update(edit self, start: Id, start_verdict: Verdict) {
 // A node's verdict, going by what's inside it.
 fn Agenda.current_verdict(self, id: Id) -> Verdict {
   match @node(id).role {
-    :group(tally) => tally.verdict()
-    :rule(effect) => match @node(id + 1).verdict {
-      :accept => effect.verdict()
+    :group(group) => group.tally.verdict()
+    :rule(rule) => match @node(first_member(id)).verdict {
+      :accept => rule.effect.verdict()
       :reject => :not_applicable
-      else => :undetermined(effect.doubt())
+      else => :undetermined(rule.effect.doubt())
     }
-    :test(_) => @node(id).verdict
+    :test(test) => match test.answer {
+      some(holds) => if holds != test.is_negated { :accept } else { :reject }
+      none => widest_doubt
+    }
   }
 }
 
 // Tells a group that one of its members has a new verdict.
 fn Agenda.recount(edit self, group: Id, member: Id, before: Verdict) {
   verdict = @node(member).verdict
-  @tally(group).remove(before)
-  @tally(group).add(verdict)
+  @group(group).tally.remove(before)
+  @group(group).tally.add(verdict)
 
   // A blocker settles its group or leaves out the later members, or at worst the second one makes
   // a conflict. So no member is gone through more than twice.
-  method = @tally(group).method
+  method = @group(group).tally.method
   effects = Effect.all.filter(effect => is_blocker(method, verdict, effect))
   if effects.is_empty() { return }
 
@@ -198,12 +226,12 @@ fn Agenda.recount(edit self, group: Id, member: Id, before: Verdict) {
     if other == member { continue }
     for effect in effects { @block(other, effect) }
     if method is :first_applicable {
-      @tally(group).remove(@node(other).verdict)
+      @group(group).tally.remove(@node(other).verdict)
       @release(other)
     }
   }
 
-  if @tally(group).is_conflict() { @close(group) }
+  if @group(group).tally.is_conflict() { @close(group) }
 }
 
 // Notes that no fact can change this node's verdict.
@@ -214,17 +242,29 @@ fn Agenda.close(edit self, id: Id) {
 // A member that can't sway its group matters only for as long as it has a duty.
 fn Agenda.release(edit self, member: Id) {
   @node(member).can_sway = false
-  if @node(member).owing == 0 { @dismiss(member) }
+  if not @node(member).has_live_duties() { @dismiss(member) }
 }
 
-// Notes that a rule's duties will never be owed.
-fn Agenda.rule_out_duties(edit self, rule: Id) {
-  var id = rule
-  while @node(id).owing > 0 {
-    @node(id).owing -= 1
-    if @node(id).owing > 0 { return }
+// Notes that this node's own duties, if it's a rule that has some, will never be owed. That may
+// leave the groups above it with no live duties either.
+fn Agenda.rule_out_duties(edit self, start: Id) {
+  if edit @node(start).role is :rule(rule) and rule.has_live_duties {
+    rule.has_live_duties = false
+  } else {
+    return
+  }
+
+  var id = start
+  loop {
     if not @node(id).can_sway { @dismiss(id) }
     id = @parent(id) else return
+    edit count = @group(id).members_with_live_duties
+    if count > 1 {
+      count -= 1
+      return
+    }
+
+    count = 0
   }
 }
 
@@ -241,7 +281,7 @@ fn Agenda.block(edit self, member: Id, effect: Effect) {
     }
 
     is_blocked = true
-    if node.role is :rule(own) and own == effect { @rule_out_duties(id) }
+    if node.role is :rule(rule) and rule.effect == effect { @rule_out_duties(id) }
     id += 1
   }
 }
@@ -260,7 +300,7 @@ fn Agenda.dismiss(edit self, member: Id) {
 // come last.
 fn Agenda.swaying_members(self, id: Id, after: Id? = none) -> List<Id> {
   end = @end(id)
-  var members = List<Id>(), member = if after is some(last) { @end(last) } else { id + 1 }
+  var members = List<Id>(), member = if after is some(last) { @end(last) } else { first_member(id) }
   while member < end and @node(member).can_sway {
     members.push(member)
     member = @end(member)
@@ -268,6 +308,9 @@ fn Agenda.swaying_members(self, id: Id, after: Id? = none) -> List<Id> {
 
   members
 }
+
+// A node's members come straight after it in the list.
+fn first_member(id: Id) -> Int { id + 1 }
 
 fn Agenda.parent(self, id: Id) -> Id? { Size.of(id - @node(id).to_parent) }
 
@@ -279,7 +322,12 @@ fn Agenda.node(self, id: Id) -> edit Node<Fact> {
   @nodes.get(id) else panic("an id is the position of a node")
 }
 
-fn Agenda.tally(self, group: Id) -> edit Tally {
-  edit node = @node(group)
-  if edit node.role is :group(tally) { tally } else { panic("only a group is asked for its tally") }
+fn Agenda.group(self, id: Id) -> edit GroupState {
+  edit node = @node(id)
+  if edit node.role is :group(group) { group } else { panic("only a group's members are counted") }
+}
+
+fn Agenda.test(self, id: Id) -> edit Test<Fact> {
+  edit node = @node(id)
+  if edit node.role is :test(test) { test } else { panic("only tests are listed under a fact") }
 }
