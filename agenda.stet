@@ -4,6 +4,12 @@
 // Learning a fact can only narrow a verdict, block a rule or make something stop mattering. So each
 // node changes just a few times, and the work for all the answers together is linear. It also means
 // that the first needed fact only ever moves forward through the policy.
+//
+// An answer goes up the tree in `update`. It can make these changes on the way, each for good:
+// - `stop_swaying`: a member can no longer change its group's verdict.
+// - `block`: a member's accepting rules, or its rejecting ones, can no longer carry.
+// - `rule_out_duties`: a rule's duties will never be owed, as it's blocked or doesn't apply.
+// - `stop_mattering`: a member neither sways nor has a live duty, so its facts aren't needed.
 
 import ./combining { Effect, Method, Verdict, is_blocker }
 import ./conditions { Condition }
@@ -181,11 +187,15 @@ fn Agenda.update(edit self, start: Id) {
   while verdict != @node(id).verdict {
     before = replace(edit @node(id).verdict, verdict)
     if verdict is :not_applicable { @rule_out_duties(id) }
-    if verdict is not :undetermined(_) { @close(id) }
+    if verdict is not :undetermined(_) { @mark_final(id) }
     if not @node(id).can_sway { return }
 
     parent = @parent(id) else return
-    if @node(parent).role is :group(_) { @recount(parent, id, before) }
+    if @node(parent).role is :group(_) {
+      @recount(parent, before, verdict)
+      if verdict.is_decisive() { @apply_method(parent, id) }
+    }
+
     id = parent
     verdict = @current_verdict(parent)
   }
@@ -207,42 +217,57 @@ fn Agenda.current_verdict(self, id: Id) -> Verdict {
   }
 }
 
-// Tells a group that one of its members has a new verdict.
-fn Agenda.recount(edit self, group: Id, member: Id, before: Verdict) {
-  verdict = @node(member).verdict
-  @group(group).tally.remove(before)
-  @group(group).tally.add(verdict)
+// Changes one member's verdict in its group's tally.
+fn Agenda.recount(edit self, group: Id, before: Verdict, after: Verdict) {
+  edit tally = @group(group).tally
+  tally.remove(before)
+  tally.add(after)
+}
 
-  // A blocker settles its group or leaves out the later members, or at worst the second one makes
-  // a conflict. So no member is gone through more than twice.
-  method = @group(group).tally.method
-  effects = Effect.all.filter(effect => is_blocker(method, verdict, effect))
-  if effects.is_empty() { return }
-
-  for other in @swaying_members(
-    group,
-    after: if method is :first_applicable { member } else { none },
-  ) {
-    if other == member { continue }
-    for effect in effects { @block(other, effect) }
-    if method is :first_applicable {
-      @group(group).tally.remove(@node(other).verdict)
-      @release(other)
+// Does what a group's method does to its other members, now that this one accepts or rejects.
+fn Agenda.apply_method(edit self, group: Id, member: Id) {
+  match @group(group).tally.method {
+    :rejection_first | :acceptance_first => @block_other_members(group, member)
+    :first_applicable => @shut_out_later_members(group, member)
+    :exactly_one => {
+      @block_other_members(group, member)
+      if @group(group).tally.is_conflict() { @mark_final(group) }
     }
   }
-
-  if @group(group).tally.is_conflict() { @close(group) }
 }
 
-// Notes that no fact can change this node's verdict.
-fn Agenda.close(edit self, id: Id) {
-  for member in @swaying_members(id) { @release(member) }
+// A blocker settles its group, or at worst the second one makes a conflict. So no member is gone
+// through here more than twice.
+fn Agenda.block_other_members(edit self, group: Id, member: Id) {
+  method = @group(group).tally.method
+  effects = Effect.all.filter(effect => is_blocker(method, @node(member).verdict, effect))
+  if effects.is_empty() { return }
+
+  for other in @swaying_members(group) {
+    if other == member { continue }
+    for effect in effects { @block(other, effect) }
+  }
 }
 
-// A member that can't sway its group matters only for as long as it has a duty.
-fn Agenda.release(edit self, member: Id) {
+// In a first-applicable group, the members after an accept or a reject count for nothing: neither
+// their duties nor their verdicts.
+fn Agenda.shut_out_later_members(edit self, group: Id, member: Id) {
+  for later in @swaying_members(group, after: member) {
+    for effect in Effect.all { @block(later, effect) }
+    @group(group).tally.remove(@node(later).verdict)
+    @stop_swaying(later)
+  }
+}
+
+// Notes that no fact can change this node's verdict, so none of its members sways it.
+fn Agenda.mark_final(edit self, id: Id) {
+  for member in @swaying_members(id) { @stop_swaying(member) }
+}
+
+// A member that can't sway its group matters only for as long as it has a live duty.
+fn Agenda.stop_swaying(edit self, member: Id) {
   @node(member).can_sway = false
-  if not @node(member).has_live_duties() { @dismiss(member) }
+  if not @node(member).has_live_duties() { @stop_mattering(member) }
 }
 
 // Notes that this node's own duties, if it's a rule that has some, will never be owed. That may
@@ -256,7 +281,7 @@ fn Agenda.rule_out_duties(edit self, start: Id) {
 
   var id = start
   loop {
-    if not @node(id).can_sway { @dismiss(id) }
+    if not @node(id).can_sway { @stop_mattering(id) }
     id = @parent(id) else return
     edit count = @group(id).members_with_live_duties
     if count > 1 {
@@ -287,7 +312,7 @@ fn Agenda.block(edit self, member: Id, effect: Effect) {
 }
 
 // Notes that nothing in a member matters, skipping the parts where that's already known.
-fn Agenda.dismiss(edit self, member: Id) {
+fn Agenda.stop_mattering(edit self, member: Id) {
   end = @end(member)
   var id = member
   while id < end {
@@ -296,8 +321,8 @@ fn Agenda.dismiss(edit self, member: Id) {
   }
 }
 
-// The members that can still sway a node, or just those after one of them. The other members always
-// come last.
+// The members that can still sway a node, or just those after one of them. Members stop swaying
+// either all together or from some member to the end, so the search can stop at the first that has.
 fn Agenda.swaying_members(self, id: Id, after: Id? = none) -> List<Id> {
   end = @end(id)
   var members = List<Id>(), member = if after is some(last) { @end(last) } else { first_member(id) }
