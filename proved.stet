@@ -4,15 +4,15 @@
 part proofs/law_lemmas, proofs/open_lemmas
 
 import ./combining {
-  spec_blocked, cannot_accept, cannot_reject, spec_verdict_without_fallback,
-  spec_verdict_with_fallback, spec_swaying, spec_winning,
+  cannot_accept, cannot_reject, spec_blocked, spec_swaying, spec_verdict_with_fallback,
+  spec_verdict_without_fallback, spec_winning,
 }
 import ./conditions { answer, awaits }
 import ./verdicts {
   Condition, Effect, Group, Method, PendingDuty, Place, Policy, Standing, Step, Verdict, ask,
-  blocks_effect, describes, duties_of, duties_of_first, lacks, member_matters, spec_member_standing,
-  mentions, needs, outline, pending_of, pending_of_first, places_of, places_of_first, top_standing,
-  verdict_of, verdicts_of,
+  blocks_effect, describes, duties_of, duties_of_first, lacks, member_matters, mentions, needs,
+  outline, pending_of, pending_of_first, places_of, places_of_first, spec_member_standing,
+  top_standing, verdict_of, verdicts_of,
 }
 
 pub type Sample = Policy<Int, Int>

@@ -13,8 +13,8 @@ part definitions/policies, definitions/trace, definitions/open, proofs/outcome_l
 import hint
 import ./agenda { Agenda }
 import ./combining {
-  blocked, spec_blocked, verdict_with_fallback, spec_verdict_with_fallback, falls_back,
-  spec_is_conflict, is_conflict, swaying, spec_swaying, spec_falls_back, winning, spec_winning,
+  blocked, falls_back, is_conflict, spec_blocked, spec_falls_back, spec_is_conflict, spec_swaying,
+  spec_verdict_with_fallback, spec_winning, swaying, verdict_with_fallback, winning,
 }
 import ./conditions
 import ./steps
