@@ -25,5 +25,3 @@ None.
 - The parts of a condition are evaluated separately, so "this fact or its negation" can't be told while the fact is missing.
 - Within a rule, needed facts come in the order of its missing facts: a mention in a part of the condition that's already settled doesn't count.
 - Gathering only what's needed returns all of my facts, even those that the policy doesn't mention, and then the answers.
-- A duty that two winning rules both carry is returned twice.
-- An empty `:all_of` holds, and an empty `:any_of` doesn't.

@@ -1,7 +1,8 @@
 # verdicts
-A Stet package that folds nested policies into one verdict: accept, reject, not applicable or undetermined. Several teams can each write rules about whether a submission may go ahead, and some of the facts may be unavailable. With the verdict you get its duties, the missing facts, a trace, and what's still open.
+This Stet package decides whether a submission may go ahead, when several teams each write rules about it and some of the facts may be unavailable. You nest the rules into groups, and the package folds them into one verdict: accept, reject, not applicable or undetermined. It also gives you the duties that go with that verdict, such as recording a notice, the facts that were missing, and a trace of how it decided. It reads and writes nothing itself.
 
-Add it to your program with `stet add DIR policy/verdicts`, where DIR is this folder.
+## Deciding on a submission
+Add the package to your program with `stet add DIR policy/verdicts`, where DIR is this folder. Then build a policy, put what you know of the submission in a map, and call `decide`. This program decides twice, first without one of its facts, and prints the text below it.
 
 ```stet
 import policy/verdicts { Group, Policy, Rule }
@@ -39,14 +40,29 @@ release [rejection first]: undetermined (might accept or reject)
   embargo: undetermined (might reject), missing is_embargoed
 go ahead, and [record_notice]
 ```
-**Go ahead only on an `:accept` with no needed fact.** While a fact is needed, an accept may lack a duty that the fact would add (see What's still open). A verdict that isn't `:reject` may still be undetermined or not applicable.
+**Go ahead only on an `:accept` with no needed fact.** While a fact is needed, an accept may lack a duty that the fact would add (see [What's still open](#whats-still-open)). A verdict that isn't `:reject` may still be undetermined or not applicable.
 
 demo/main.stet is a longer program, with nested groups and facts that are worked out from a submission.
+
+## What you can rely on
+**An accept with no needed fact is safe to act on.** It's proved that once no fact is needed, nothing you learn later can change the verdict or the duties. These are proved too, for every policy:
+- The verdict and the duties are the ones that this page describes. Duties come only from rules whose verdict carried all the way to the top, and none of theirs is lost.
+- A rule that might have rejected never lets a rejection-first group accept, unless a group in between overrules it.
+- Reordering a rejection-first or acceptance-first group never changes the verdict.
+- `decide` always ends, and doesn't panic unless the policy is [nested too deeply](#how-deep-a-policy-can-be). That assumes that there's enough memory.
+
+The proofs use numbers as the facts and duties, so test that your own types compare, hash and print as you expect.
+
+**Some things are only tested.** One is most of the trace's text, so have a program read `decision.trace` and not the text. Others are the order of the missing and needed facts, that the work stays in proportion to the policy, and that `gather_needed_facts` makes just the lookups that are needed. That call checks its own answer every time, so it would panic before it left out a needed lookup.
+
+The full lists are under [What's proved](#whats-proved) and [What's only tested](#whats-only-tested).
 
 ## Rules
 A rule gives its `effect` if `when` holds, and is `:not_applicable` if it doesn't. If that can't be told, it's `:undetermined(:might_accept)` or `:undetermined(:might_reject)`. A group can also be `:undetermined(:might_do_either)`.
 
 A condition is `:always`, `:fact(f)`, `:negated(c)`, `:all_of([…])` or `:any_of([…])`. One false part settles an `:all_of`, and one true part an `:any_of`, whatever the others lack. A fact can hold a value, as in `larger_than(Int)`.
+
+**An empty `:all_of` holds,** so a rule that's built from an empty list of approvals applies to everything. An empty `:any_of` doesn't hold.
 
 ## Groups
 | Method | Its verdict | Whose duties it passes up |
@@ -58,8 +74,10 @@ A condition is `:always`, `:fact(f)`, `:negated(c)`, `:all_of([…])` or `:any_o
 
 Without a fallback, a group is not applicable if all of its members are. In any other case it's undetermined, and remembers all that its members might have said. A first-applicable group leaves out the members after its first accept or reject.
 
+**A duty that two winning rules share is returned twice.** If it must be done only once, such as charging a fee, remove the repeats yourself.
+
 ## Fallbacks
-To say "otherwise reject" or "otherwise accept", give a group a `fallback`. Here a licence that isn't on the list stops the release, although another rule accepts it.
+To say "otherwise reject" or "otherwise accept", give a group a `fallback`. Here a licence that isn't on the list stops the release, although another rule accepts it, so the program doesn't go ahead.
 
 ```stet
 import policy/verdicts { Group, Policy, Rule }
@@ -117,7 +135,25 @@ If a rule must count, do one of these, in its own group and in each group above 
 ## What's still open
 An accept can come without a duty that one more fact would add. `decision.pending` lists the duties that may still become owed, and `decision.needed` the missing facts that are worth finding. **A decision with no needed fact is final:** nothing that you learn later can change its verdict or its duties.
 
-If lookups are slow or cost money, `gather_needed_facts` makes only those that are needed.
+A rule's duties are **pending** if it applies or can't be evaluated, it hasn't carried, and no group above it blocks it.
+
+| Method | It blocks a rule that's one of its members, or inside one, if |
+|-|-|
+| `:rejection_first` | The rule's effect is accept, and another member rejects. |
+| `:acceptance_first` | The rule's effect is reject, and another member accepts. |
+| `:first_applicable` | An earlier member accepts or rejects. |
+| `:exactly_one` | Another member accepts or rejects. |
+
+A fact is **needed** if a rule that matters lacks it. The top of the policy matters, and a member of a group that matters does too if either is true:
+- It has a pending duty, itself or at any depth.
+- Both it and the group are undetermined. This doesn't count in an exactly-one group where several members accept or reject, or after a first-applicable group's first accept or reject.
+
+Both lists go by these rules alone, so they may hold something that turns out not to count. A final decision can still have pending duties, which will then never be owed, so go by `needed`.
+
+## Gathering facts
+Two calls make the map of facts for you, by asking a function of yours. It returns none for a fact that's unavailable, and they go on past that one.
+
+`gather_facts` asks once about each fact that the policy mentions. If lookups are slow or cost money, use `gather_needed_facts`, which starts from the facts that you give it. Each time, it asks about the first needed fact that it hasn't asked about, judged on all that's known by then.
 
 ```stet
 import policy/verdicts { Group, Policy, Rule }
@@ -163,27 +199,19 @@ export may add file_customs on accept
 looking up is_export
 final accept, with [record_notice, file_customs]
 ```
-A rule's duties are **pending** if it applies or can't be evaluated, it hasn't carried, and no group above it blocks it.
+**When a lookup fails, gathering doesn't return the answers before it.** Both calls stop there, and fail with that same failure. If you don't want to pay for those answers again, have your function keep them.
 
-| Method | It blocks a rule that's one of its members, or inside one, if |
-|-|-|
-| `:rejection_first` | The rule's effect is accept, and another member rejects. |
-| `:acceptance_first` | The rule's effect is reject, and another member accepts. |
-| `:first_applicable` | An earlier member accepts or rejects. |
-| `:exactly_one` | Another member accepts or rejects. |
+## Stored policies
+To store a policy as JSON, put it in a record of your own, such as `data Stored { policy: Policy<Text, Text> }`, and write `Stored is Json`.
 
-A fact is **needed** if a rule that matters lacks it. The top of the policy matters, and a member of a group that matters does too if either is true:
-- It has a pending duty, itself or at any depth.
-- Both it and the group are undetermined. This doesn't count in an exactly-one group where several members accept or reject, or after a first-applicable group's first accept or reject.
-
-Both lists go by these rules alone, so they may hold something that turns out not to count. A final decision can still have pending duties, which will then never be owed, so go by `needed`.
+**Read a stored policy with `json.decode_strict`.** `json.decode` silently drops a misspelt field, so a group with `fall_back` in place of `fallback` would load with no fallback. If the policy comes from outside, also limit [its depth](#how-deep-a-policy-can-be) as you read it.
 
 ## Calls
 | Call | What it gives |
 |-|-|
 | `policy.decide(facts)` | A `Decision`, from a `Map<Fact, Bool>`. |
-| `policy.gather_facts(fact => …)` | That map, by asking your function once about each fact that the policy mentions. Return none for one that's unavailable. |
-| `policy.gather_needed_facts(given, fact => …)` | The facts that you gave, together with your function's answers. Each time, it asks about the first needed fact that it hasn't asked about, judged on all that's known by then. It goes on past one that's unavailable, and fails if your function does. |
+| `policy.gather_facts(fact => …)` | That map, with your function's answers about all the facts that the policy mentions. |
+| `policy.gather_needed_facts(given, fact => …)` | The facts that you gave, together with your function's answers about those that were needed. |
 | `decision.verdict` | The overall verdict. |
 | `decision.duties` | The duties of the rules whose accept or reject carried to the top, in the policy's order. |
 | `decision.missing` | The facts that kept any rule from being evaluated, once each. |
@@ -192,7 +220,10 @@ Both lists go by these rules alone, so they may hold something that turns out no
 | `decision.trace` | A `Step` for each group and rule, with its `name`, `depth`, `verdict`, `kind` and whether it `carried`. The kind is `:rule(missing)`, `:group(method)`, or `:conflict` for an exactly-one group in which several members apply. `fell_back` is true for a group that gave its fallback. |
 | `decision.explain()` | The trace as text, with one line for each step, indented by its depth. |
 
-In that text, the indent stops growing at 32 levels, and a deeper line starts with a number, as in `[depth 33]`. A name is left bare only if all of these are true:
+## The trace's text
+`decision.explain()` gives a line for each rule and group, as in the examples above. It has the name, a group's method, and the verdict. After that comes ", carried" if the verdict carried to the top, ", by fallback" if the group gave its fallback, and ", several members apply" for a conflict. A fallback has no step or line of its own.
+
+The indent stops growing at 32 levels, and a deeper line starts with a number, as in `[depth 33]`. A name is left bare only if all of these are true:
 - It's made of printable ASCII characters alone, from the space to `~`.
 - It isn't empty, and doesn't start with a space.
 - It has no `:`, `[` or `"`.
@@ -203,17 +234,21 @@ Missing facts come last, as they print. One is put in quotes in the same way if 
 
 Look-alike characters inside quotes or in a missing fact can still fool the eye. The text is for people, and a program should read `decision.trace`.
 
-The package reads and writes nothing itself. **Longer facts cost more time,** since they're hashed and copied. These times are for one group of a million rules, each with a short name, one duty and a missing fact of its own. They were measured in an optimized native build on an x86-64 server, with a lookup that answers at once.
+## How long it takes
+**Longer facts cost more time,** since they're hashed and copied. These times are for one group of a million rules, each with a short name, one duty and a missing fact of its own. They were measured in an optimized native build on an x86-64 server, with a lookup that answers at once.
 
 | Each fact is | `decide` | `gather_needed_facts`, asking about every fact |
 |-|-|-|
 | A number | About 0.4 s | About 1 s |
 | A text of 70 characters | 1 to 1.8 s | 1.2 to 1.9 s |
 
-The package recurses over the policy, so nesting that's deep enough overflows the stack, which is a panic. In a native build, 100,000 levels work and a million don't. In JavaScript, 2,000 work and 5,000 don't, and a browser may have less room. If you read policies from outside, limit their depth as you read them. `stet add` reports "7 calls of `panic` and 12 unproved guards that could panic". Ten of the guards are this check of the stack. The other two are on counts, and they and the calls of `panic` are in `gather_needed_facts`, where only a bug in this package could set them off.
+## How deep a policy can be
+The package sets no limit on nesting. It recurses over the policy, so nesting that's deep enough overflows the stack, which is a panic. In a native build, 100,000 levels work and a million don't. In JavaScript, 2,000 work and 5,000 don't, and a browser may have less room. If you read policies from outside, limit their depth as you read them.
+
+`stet add` reports "7 calls of `panic` and 10 unproved guards that could panic". Eight of the guards are this check of the stack. The other two are on counts, and they and the calls of `panic` are in `gather_needed_facts`, where only a bug in this package could set them off.
 
 ## What's proved
-The laws are in proved.stet, and the claims on `decide` and `gather_needed_facts` are in verdicts.stet. They're proved with numbers as the facts and duties. Other types run the same generic code, but their own comparing, hashing and printing aren't covered.
+The laws are in proved.stet, and the claims on `decide` and `gather_needed_facts` are in verdicts.stet. They're written in terms of the definitions in definitions/. They're proved with numbers as the facts and duties. Other types run the same generic code, but their own comparing, hashing and printing aren't covered.
 
 **Getting an answer.** `decide`, `gather_facts` and `explain` always end, and can't panic unless deep nesting overflows the stack. That assumes that there's enough memory, and that your lookup ends and doesn't panic. `gather_needed_facts` always ends too, but that it doesn't panic is only tested. The rest holds for every call that returns.
 
@@ -268,5 +303,17 @@ The laws are in proved.stet, and the claims on `decide` and `gather_needed_facts
 - That reordering a group keeps the same duties and missing facts, and that with no fact missing, only a conflict leaves the verdict undetermined.
 - That the examples above print what's shown, and that they and the demo go ahead only when no later fact could add a duty. test/readme.sh runs the examples, and test/going_ahead.sh tries their endings on other decisions.
 - Size: tests/growth.tests checks that the work and the text stay in proportion to the policy, for deep and wide ones. test/large.stet runs a million rules, and 100,000 levels of groups and of conditions, through `decide` and both ways of gathering, with and without fallbacks. It also explains a million rules whose names and long text facts need quotes. The times above were measured by hand, and no test checks them.
+- Reading a stored policy, in tests/stored.tests.
 
 tests/model.tests compares whole decisions with a plain model, on generated policies and on every policy of two small shapes, one of them with fallbacks, and compares their text, and the gathering of needed facts, on generated ones.
+
+## Where things are
+| Place | What's there |
+|-|-|
+| verdicts.stet | The types and the four calls that you use. |
+| passes.stet | The private passes over a policy that are behind those calls. |
+| combining.stet, conditions.stet, steps.stet | What a group makes of its members, when a rule applies, and the trace's text. |
+| agenda.stet, tally.stet | How `gather_needed_facts` keeps track of what's needed, without deciding again. |
+| definitions/ | What the claims mean. These are never compiled, and are kept apart from the code that they resemble, so that one slip can't change both. |
+| proved.stet, proofs/ | The laws, and the lemmas that the laws and the claims rest on. |
+| The .tests files, tests/, test/ | The tests of each module, the tests of each wider subject, and the scripts. |
