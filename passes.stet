@@ -76,6 +76,7 @@ fn judge<Fact: Key + Copy + Owned, Duty: Copy + Owned>(
     :group(group) => {
       var members = List<Outcome<Fact, Duty>>()
       for at, member in group.members {
+        // Each member so far has its own outcome, in its own place.
         invariant members.size == at
         invariant every done in 0..at { mirrors(members[done], group.members[done], facts) }
 

@@ -268,7 +268,6 @@ pub proof fn trace_accounts_for_duties(policy: Sample, facts: Facts) {
   }
 
   places_give_duties(policy, facts, 0, verdict_of(policy, facts) is :accept | :reject)
-  if duties_of(policy, facts).first() is some(duty) { duty_is_carried(policy, facts, duty) }
 }
 
 pub spec fn carried_duties(places: [Place<Int, Int>]) -> [Int] {
@@ -347,7 +346,6 @@ pub proof fn no_duty_is_a_surprise(policy: Sample, facts: Facts, more: Facts, du
     }
   }
 
-  duty_is_carried(policy, more, duty)
   if verdict_of(policy, more) is :accept | :reject {
     spec effect: Effect = if verdict_of(policy, more) is :accept { :accept } else { :reject }
     duty_is_foreseen(policy, facts, more, top_standing(policy, facts), effect, duty)
