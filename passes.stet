@@ -114,7 +114,10 @@ type Findings<Fact, Duty: Copy + Owned> {
 
 // Adds an outcome's steps, its owed and pending duties, and the facts that are needed if it
 // matters. `policy` and `facts` are what the outcome was made from. Only the proof reads them.
-fn collect_findings<Fact: Key + Copy + Owned, Duty: Copy + Owned>(
+//
+// Being `inline` gives each of its helpers two callers. A helper with just one would be merged into
+// the recursion, and each level of nesting would then take twice as much of the stack.
+inline fn collect_findings<Fact: Key + Copy + Owned, Duty: Copy + Owned>(
   outcome: Outcome<Fact, Duty>,
   depth: Size,
   standing: Standing,
@@ -128,82 +131,74 @@ fn collect_findings<Fact: Key + Copy + Owned, Duty: Copy + Owned>(
   proved require not standing.carried or outcome.verdict is :accept | :reject
 
   claim found.trace.size > (old found).trace.size
-  claim adds_steps(
-    (old found).trace,
-    found.trace,
-    places_of(policy, facts, depth, standing.carried),
-    facts,
-  )
-  claim identical(
-    found.duties,
-    (old found).duties + if standing.carried { duties_of(policy, facts) } else { [] },
-  )
-  claim identical(found.pending, (old found).pending + pending_of(policy, facts, standing))
-  claim conditions.only_grew((old found).needed, found.needed)
-  claim every fact: Fact {
-    found.needed.has(fact) == ((old found).needed.has(fact) or needs(policy, facts, standing, fact))
-  }
+  claim adds_findings(old found, found, policy, facts, depth, standing)
 
   match outcome.kind {
     :rule(rule) => found.add_rule(outcome, rule, depth, standing)
     :group(group) => {
-      GroupOutcome { method, fallback, members } = group
-      verdicts = members.map(member => member.verdict)
+      verdicts = group.members.map(member => member.verdict)
+      prove verdicts == verdicts_of(members_of(policy), facts)
       found.add_group(outcome, group, verdicts, depth, standing)
-      standings = member_standings(standing, method, verdicts)
-      can_sway = swaying(method, fallback, verdicts)
 
-      spec parts = members_of(policy)
-      spec own = [Place { policy, depth, carried: standing.carried }]
-      prove verdicts == verdicts_of(parts, facts)
-      for at, member in members {
-        invariant depth < found.trace.size
-        invariant adds_steps(
-          (old found).trace,
-          found.trace,
-          own + places_of_first(at, method, parts, facts, depth, standing.carried),
-          facts,
-        )
-        invariant identical(
-          found.duties,
-          (old found).duties
-            + if standing.carried { duties_of_first(at, method, parts, facts) } else { [] },
-        )
-        invariant identical(
-          found.pending,
-          (old found).pending + pending_of_first(at, method, parts, facts, standing),
-        )
-        invariant every fact: Fact {
-          found.needed.has(fact)
-            == ((old found).needed.has(fact) or any done in 0..at {
-              member_matters(method, fallback, parts, facts, standing, done)
-                and needs(
-                  parts[done],
-                  facts,
-                  spec_member_standing(standing, method, verdicts, done),
-                  fact,
-                )
-            })
-        }
-
-        spec before = found.trace
-        spec done = own + places_of_first(at, method, parts, facts, depth, standing.carried)
-        spec next = places_of(parts[at], facts, depth + 1, standings[at].carried)
-
-        // Whether a member matters is only known once it has been searched for pending duties.
-        (pending_before, needed_before) = (found.pending.size, found.needed.size)
-        collect_findings(member, depth + 1, standings[at], edit found, proof_only(parts[at]), facts)
-        matters = can_sway[at] or found.pending.size > pending_before
-        if not matters { found.needed.truncate(needed_before) }
-
-        proof steps_join((old found).trace, before, found.trace, done, next, facts)
-      }
+      standings = member_standings(standing, group.method, verdicts)
+      can_sway = swaying(group.method, group.fallback, verdicts)
+      collect_members(
+        group,
+        depth,
+        standings,
+        can_sway,
+        edit found,
+        proof_only(standing),
+        proof_only(members_of(policy)),
+        facts,
+      )
     }
   }
 }
 
-// This and the next two are kept apart from `collect_findings`, so that each level of nesting takes
-// less of the stack.
+// Does the same for each of a group's members. `depth` and `standing` are the group's own, and
+// `parts` are the policies that its members were made from.
+fn collect_members<Fact: Key + Copy + Owned, Duty: Copy + Owned>(
+  group: GroupOutcome<Fact, Duty>,
+  depth: Size,
+  standings: [Standing],
+  can_sway: [Bool],
+  edit found: Findings<Fact, Duty>,
+  standing: ProofOnly<Standing>,
+  parts: ProofOnly<List<Policy<Fact, Duty>>>,
+  facts: ProofOnly<Map<Fact, Bool>>,
+) {
+  require depth < found.trace.size
+  require standings.size == group.members.size, can_sway.size == group.members.size
+
+  spec method = group.method
+  spec verdicts = verdicts_of(parts, facts)
+  proved require parts.size == group.members.size and every at in 0..parts.size {
+    mirrors(group.members[at], parts[at], facts)
+      and standings[at] == spec_member_standing(standing, method, verdicts, at)
+      and can_sway[at] == spec_swaying(method, group.fallback, verdicts, at)
+  }
+
+  claim adds_findings_of_first(parts.size, old found, found, group, parts, facts, depth, standing)
+
+  for at, member in group.members {
+    invariant depth < found.trace.size
+    invariant adds_findings_of_first(at, old found, found, group, parts, facts, depth, standing)
+
+    spec before = found.trace
+    spec done = places_of_first(at, method, parts, facts, depth, standing.carried)
+    spec next = places_of(parts[at], facts, depth + 1, standings[at].carried)
+
+    // Whether a member matters is only known once it has been searched for pending duties.
+    (pending_before, needed_before) = (found.pending.size, found.needed.size)
+    collect_findings(member, depth + 1, standings[at], edit found, proof_only(parts[at]), facts)
+    matters = can_sway[at] or found.pending.size > pending_before
+    if not matters { found.needed.truncate(needed_before) }
+
+    proof steps_join((old found).trace, before, found.trace, done, next, facts)
+  }
+}
+
 fn Findings.add_rule<Fact: Key + Copy + Owned, Duty: Copy + Owned>(
   edit self,
   outcome: Outcome<Fact, Duty>,
@@ -211,7 +206,6 @@ fn Findings.add_rule<Fact: Key + Copy + Owned, Duty: Copy + Owned>(
   depth: Size,
   standing: Standing,
 ) {
-  hint.no_inline()
   Outcome { name, verdict, .. } = outcome
   RuleOutcome { effect, duties, lacking } = rule
   @trace.push(Step {
@@ -242,7 +236,6 @@ fn Findings.add_group<Fact: Key + Copy + Owned, Duty: Copy + Owned>(
   depth: Size,
   standing: Standing,
 ) {
-  hint.no_inline()
   @trace.push(Step {
     name: outcome.name,
     depth,
@@ -259,7 +252,6 @@ fn member_standings(group: Standing, method: Method, members: [Verdict]) -> List
     result[at] == spec_member_standing(group, method, members, at)
   }
 
-  hint.no_inline()
   won = winning(method, members)
   accepts_blocked = blocked(method, members, :accept)
   rejects_blocked = blocked(method, members, :reject)

@@ -10,7 +10,6 @@ must only panic explicitly
 part passes
 part definitions/policies, definitions/trace, definitions/open, proofs/outcome_lemmas
 
-import hint
 import ./agenda { Agenda }
 import ./combining {
   blocked, falls_back, is_conflict, spec_blocked, spec_falls_back, spec_is_conflict, spec_swaying,

@@ -36,6 +36,61 @@ spec fn members_of<Fact: Key + Copy + Owned, Duty: Copy + Owned>(
   if policy is :group(group) { group.members } else { [] }
 }
 
+// Whether the findings have only grown, by just those of a part of a policy.
+spec fn adds_findings<Fact: Key + Copy + Owned, Duty: Copy + Owned>(
+  before: Findings<Fact, Duty>,
+  after: Findings<Fact, Duty>,
+  policy: Policy<Fact, Duty>,
+  facts: Map<Fact, Bool>,
+  depth: Int,
+  standing: Standing,
+) -> Bool {
+  duties = if standing.carried { duties_of(policy, facts) } else { [] }
+  adds_steps(before.trace, after.trace, places_of(policy, facts, depth, standing.carried), facts)
+    and identical(after.duties, before.duties + duties)
+    and identical(after.pending, before.pending + pending_of(policy, facts, standing))
+    and conditions.only_grew(before.needed, after.needed)
+    and every fact: Fact {
+      after.needed.has(fact) == (before.needed.has(fact) or needs(policy, facts, standing, fact))
+    }
+}
+
+// The same, for a group's first `count` members. The depth and the standing are the group's own.
+spec fn adds_findings_of_first<Fact: Key + Copy + Owned, Duty: Copy + Owned>(
+  count: Int,
+  before: Findings<Fact, Duty>,
+  after: Findings<Fact, Duty>,
+  group: GroupOutcome<Fact, Duty>,
+  members: [Policy<Fact, Duty>],
+  facts: Map<Fact, Bool>,
+  depth: Int,
+  standing: Standing,
+) -> Bool {
+  method = group.method
+  verdicts = verdicts_of(members, facts)
+  places = places_of_first(count, method, members, facts, depth, standing.carried)
+  duties = if standing.carried { duties_of_first(count, method, members, facts) } else { [] }
+  adds_steps(before.trace, after.trace, places, facts)
+    and identical(after.duties, before.duties + duties)
+    and identical(
+      after.pending,
+      before.pending + pending_of_first(count, method, members, facts, standing),
+    )
+    and conditions.only_grew(before.needed, after.needed)
+    and every fact: Fact {
+      after.needed.has(fact)
+        == (before.needed.has(fact) or any at in 0..count {
+          member_matters(method, group.fallback, members, facts, standing, at)
+            and needs(
+              members[at],
+              facts,
+              spec_member_standing(standing, method, verdicts, at),
+              fact,
+            )
+        })
+    }
+}
+
 // Whether a trace has only grown, by the steps for these places.
 spec fn adds_steps<Fact: Key + Copy + Owned, Duty: Copy + Owned>(
   before: [Step<Fact>],
