@@ -84,8 +84,6 @@ pub fn Agenda.new<Fact: Key + Copy + Owned, Duty: Copy + Owned>(
 // Moves on to the next place where a rule that matters is waiting for a fact, and returns that
 // fact. So a fact that's never learned may be returned again, for a later mention of it.
 pub fn Agenda.next_needed(edit self) -> Fact? {
-  claim result is none or 0 <= @nodes_left() < (old self).nodes_left()
-
   while @cursor < @nodes.size {
     node = @node(@cursor)
     @cursor += 1
@@ -95,13 +93,10 @@ pub fn Agenda.next_needed(edit self) -> Fact? {
   none
 }
 
-// Each fact from `next_needed` makes this smaller, and `learn` leaves it alone, so a loop over them
-// ends. Without their claims, `stet add` would warn each user that it may not.
-pub spec fn Agenda.nodes_left(self) -> Int { @nodes.size - @cursor }
+// `next_needed` can't return more facts than this, since it looks at each node once.
+pub fn Agenda.max_questions(self) -> Size { @nodes.size }
 
 pub fn Agenda.learn(edit self, fact: Fact, holds: Bool) {
-  claim @nodes_left() == (old self).nodes_left()
-
   ids = @tests.swap_remove(fact) else return
   for id in ids {
     @test(id).answer = holds

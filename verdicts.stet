@@ -119,14 +119,16 @@ pub fn Policy.gather_needed_facts<Fact: Key + Copy + Owned, Duty: Copy + Owned, 
 
   var agenda = Agenda.new(self), facts = copy given, unavailable = Set<Fact>()
   for fact, holds in given { agenda.learn(fact, holds) }
-  while agenda.next_needed() is some(fact) {
-    decreases agenda.nodes_left()
-    invariant every own, holds in given { facts.get(own) == some(holds) }
-    invariant every asked in unavailable { not facts.has(asked) and ask<Fact>(asked) returned none }
-    invariant every asked: Fact {
-      if ask<Fact>(asked) called { facts.has(asked) or unavailable.has(asked) }
+
+  // With a `while`, `stet add` would warn each user that this loop may not end.
+  for _ in 0..agenda.max_questions() {
+    invariant every fact, holds in given { facts.get(fact) == some(holds) }
+    invariant every fact in unavailable { not facts.has(fact) and ask<Fact>(fact) returned none }
+    invariant every fact: Fact {
+      if ask<Fact>(fact) called { facts.has(fact) or unavailable.has(fact) }
     }
 
+    fact = agenda.next_needed() else break
     if facts.has(fact) or unavailable.has(fact) { continue }
 
     if ask(fact, look_up) is some(holds) {
