@@ -78,7 +78,7 @@ fn judge<Fact: Key + Copy + Owned, Duty: Copy + Owned>(
       for at, member in group.members {
         // Each member so far has its own outcome, in its own place.
         invariant members.size == at
-        invariant every done in 0..at { mirrors(members[done], group.members[done], facts) }
+          and every done in 0..at { mirrors(members[done], group.members[done], facts) }
 
         members.push(judge(member, facts, edit missing))
       }
@@ -182,23 +182,15 @@ fn collect_members<Fact: Key + Copy + Owned, Duty: Copy + Owned>(
   claim adds_findings_of_first(parts.size, old found, found, group, parts, facts, depth, standing)
 
   for at, member in group.members {
-    invariant depth < found.trace.size
-    invariant adds_findings_of_first(at, old found, found, group, parts, facts, depth, standing)
-
-    spec before = found.trace
-    spec done = places_of_first(at, method, parts, facts, depth, standing.carried)
-    spec next = places_of(parts[at], facts, depth + 1, standings[at].carried)
-
     // Whether a member matters is only known once it has been searched for pending duties.
     (pending_before, needed_before) = (found.pending.size, found.needed.size)
     collect_findings(member, depth + 1, standings[at], edit found, proof_only(parts[at]), facts)
     matters = can_sway[at] or found.pending.size > pending_before
     if not matters { found.needed.truncate(needed_before) }
-
-    proof steps_join((old found).trace, before, found.trace, done, next, facts)
   }
 }
 
+// Adds the rule's step, the facts that it lacked, and its duties if they're owed or pending.
 fn Findings.add_rule<Fact: Key + Copy + Owned, Duty: Copy + Owned>(
   edit self,
   outcome: Outcome<Fact, Duty>,

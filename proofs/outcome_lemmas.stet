@@ -103,19 +103,6 @@ spec fn adds_steps<Fact: Key + Copy + Owned, Duty: Copy + Owned>(
     and describes_all(after[before.size..], places, facts)
 }
 
-proof fn steps_join<Fact: Key + Copy + Owned, Duty: Copy + Owned>(
-  start: [Step<Fact>],
-  middle: [Step<Fact>],
-  end: [Step<Fact>],
-  first: [Place<Fact, Duty>],
-  second: [Place<Fact, Duty>],
-  facts: Map<Fact, Bool>,
-) {
-  require adds_steps(start, middle, first, facts), adds_steps(middle, end, second, facts)
-
-  claim adds_steps(start, end, first + second, facts)
-}
-
 // The second pass takes no duties from a policy that neither accepts nor rejects, and it has none.
 proof fn no_duties_unless_decisive<Fact: Key + Copy + Owned, Duty: Copy + Owned>(
   policy: Policy<Fact, Duty>,
