@@ -183,9 +183,12 @@ fn Agenda.finish(edit self, id: Id) {
 
 // Works out a node's verdict again, and passes any change up as far as it goes.
 fn Agenda.update(edit self, start: Id) {
-  var id = start, verdict = @current_verdict(start)
-  while verdict != @node(id).verdict {
+  var id = start
+  loop {
+    verdict = @current_verdict(id)
     before = replace(edit @node(id).verdict, verdict)
+    if verdict == before { return }
+
     if verdict is :not_applicable { @rule_out_duties(id) }
     if verdict is not :undetermined(_) { @mark_final(id) }
     if not @node(id).can_sway { return }
@@ -197,7 +200,6 @@ fn Agenda.update(edit self, start: Id) {
     }
 
     id = parent
-    verdict = @current_verdict(parent)
   }
 }
 
@@ -240,28 +242,29 @@ fn Agenda.apply_method(edit self, group: Id, member: Id) {
 // through here more than twice.
 fn Agenda.block_other_members(edit self, group: Id, member: Id) {
   method = @group(group).tally.method
-  effects = Effect.all.filter(effect => is_blocker(method, @node(member).verdict, effect))
-  if effects.is_empty() { return }
+  verdict = @node(member).verdict
+  if not Effect.all.any(effect => is_blocker(method, verdict, effect)) { return }
 
-  for other in @swaying_members(group) {
-    if other == member { continue }
-    for effect in effects { @block(other, effect) }
-  }
+  @visit_swaying_members(group, after: none, (edit agenda, other) => {
+    for effect in Effect.all {
+      if other != member and is_blocker(method, verdict, effect) { agenda.block(other, effect) }
+    }
+  })
 }
 
 // In a first-applicable group, the members after an accept or a reject count for nothing: neither
 // their duties nor their verdicts.
 fn Agenda.shut_out_later_members(edit self, group: Id, member: Id) {
-  for later in @swaying_members(group, after: member) {
-    for effect in Effect.all { @block(later, effect) }
-    @group(group).tally.remove(@node(later).verdict)
-    @stop_swaying(later)
-  }
+  @visit_swaying_members(group, after: member, (edit agenda, later) => {
+    for effect in Effect.all { agenda.block(later, effect) }
+    agenda.group(group).tally.remove(agenda.node(later).verdict)
+    agenda.stop_swaying(later)
+  })
 }
 
 // Notes that no fact can change this node's verdict, so none of its members sways it.
 fn Agenda.mark_final(edit self, id: Id) {
-  for member in @swaying_members(id) { @stop_swaying(member) }
+  @visit_swaying_members(id, after: none, (edit agenda, member) => agenda.stop_swaying(member))
 }
 
 // A member that can't sway its group matters only for as long as it has a live duty.
@@ -321,17 +324,17 @@ fn Agenda.stop_mattering(edit self, member: Id) {
   }
 }
 
-// The members that can still sway a node, or just those after one of them. Members stop swaying
-// either all together or from some member to the end, so the search can stop at the first that has.
-fn Agenda.swaying_members(self, id: Id, after: Id? = none) -> List<Id> {
+// Visits the members that can still sway a node, or just those after one of them. Members stop
+// swaying either all together or from some member to the end, so this can stop at the first that
+// has.
+fn Agenda.visit_swaying_members(edit self, id: Id, after: Id?, visit: fn(edit Agenda<Fact>, Id)) {
   end = @end(id)
-  var members = List<Id>(), member = if after is some(last) { @end(last) } else { first_member(id) }
+  var member = if after is some(last) { @end(last) } else { first_member(id) }
   while member < end and @node(member).can_sway {
-    members.push(member)
-    member = @end(member)
+    next = @end(member)
+    visit(edit self, member)
+    member = next
   }
-
-  members
 }
 
 // A node's members come straight after it in the list.
